@@ -1,0 +1,22 @@
+# Notes
+
+## Open questions
+- **Must codes last from one run to the next?** The spec doesn't say so, and they don't. Each run
+  numbers its forms in the order it meets them, so a list belongs to the book that it was made with.
+  A book that already holds a code is refused, since that code could be given to another form.
+- **How does a typist end a description early?** Descriptions have no closing mark. If a part is
+  left out and a Han character follows at once, that character is taken for the part, and no program
+  could tell. The list shows each form as it was first typed, with its line, for proofreading.
+- **What if two known components expand to the same form,** as 土 and 士 would to ⿱十一? Names that
+  use them would have identical expansions and still be lookalikes, so such a table is refused.
+
+## Rules that must always hold
+1. My family's variant is never replaced by a lookalike: two descriptions share a code only if their
+   expanded parts and arrangement are identical.
+2. One form has one code throughout the book, however it was typed.
+3. A description that's unfinished, or that the dictionary has no room for, stays as it was typed,
+   and I'm told where it is.
+4. All other text comes out byte for byte as it went in.
+5. Every code in the converted book is on the list to be drawn, once, with its form.
+6. A book of any length converts in bounded memory, and the result doesn't depend on how it was cut
+   into pieces on its way in.
