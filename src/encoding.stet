@@ -1,0 +1,131 @@
+// Zupu, the multibyte encoding that books are typed in. Each Unicode character has exactly one
+// spelling, so texts are equal exactly when their bytes are.
+//
+//   00..7F              ASCII
+//   80..8F              the layout operators ⿰ to ⿿, U+2FF0 to U+2FFF
+//   90                  the layout operator ㇯, U+31EF
+//   A0..AF, two tails   any other character up to U+FFFF, as 4 + 6 + 6 bits
+//   B0..B3, three tails a character's distance from U+10000, as 2 + 6 + 6 + 6 bits
+//   C0..FF              a tail, which carries its low six bits
+//
+// No character starts with a tail, so a damaged byte never garbles the characters after it.
+
+must not panic
+
+pub const first_operator: u8 = 0x80
+pub const subtraction: u8 = 0x90
+pub const first_short_lead: u8 = 0xA0
+pub const first_long_lead: u8 = 0xB0
+pub const last_long_lead: u8 = 0xB3
+pub const first_tail: u8 = 0xC0
+
+pub type Width = Int where 1 <= it <= 4
+
+pub type Reading =
+  | character(Char, Width)
+  | cut_off  // The bytes end before the character does, so more of them could still complete it.
+  | damaged
+
+// Reads the character that the bytes start with.
+pub inline fn read_first(bytes: [u8]) -> Reading {
+  claim if result is :character(_, width) { width <= bytes.size }
+
+  lead = bytes.first() else return :cut_off
+  if first_short_lead <= lead < first_long_lead {
+    if bytes.size < 3 { return read_short_input(bytes) }
+    if min(bytes[1], bytes[2]) < first_tail { return :damaged }
+    point = Int(lead - first_short_lead) * 4096 + tail_bits(bytes[1]) * 64 + tail_bits(bytes[2])
+    if single_byte(point) is none { checked(point, 3) } else { :damaged }
+  } else if lead < first_operator {
+    checked(lead, 1)
+  } else if lead < subtraction {
+    checked(0x2FF0 + Int(lead - first_operator), 1)
+  } else if lead == subtraction {
+    :character('㇯', 1)
+  } else if first_long_lead <= lead <= last_long_lead {
+    if bytes.size < 4 { return read_short_input(bytes) }
+    if min(bytes[1], min(bytes[2], bytes[3])) < first_tail { return :damaged }
+    high = Int(lead - first_long_lead) * 64 + tail_bits(bytes[1])
+    checked(0x10000 + high * 4096 + tail_bits(bytes[2]) * 64 + tail_bits(bytes[3]), 4)
+  } else {
+    :damaged
+  }
+}
+
+// Judges a lead byte that has too few bytes after it.
+fn read_short_input(bytes: [u8]) -> Reading {
+  require bytes.size > 0
+  claim result is :cut_off | :damaged
+
+  if bytes[1..].all(byte => byte >= first_tail) { :cut_off } else { :damaged }
+}
+
+// Surrogates have the shape of a character, but aren't characters.
+inline fn checked(point: Int, width: Width) -> Reading {
+  require 0 <= point <= 0x10FFFF
+
+  if Char.of(u32(point)) is some(character) { :character(character, width) } else { :damaged }
+}
+
+pub fn write(edit output: List<u8>, character: Char) {
+  point = Int(character)
+  if single_byte(point) is some(byte) {
+    output.push(byte)
+  } else if point < 0x10000 {
+    output.extend([first_short_lead + u8(point / 4096), tail(point / 64), tail(point)])
+  } else {
+    distance = point - 0x10000
+    lead = first_long_lead + u8(distance / 262_144)
+    output.extend([lead, tail(distance / 4096), tail(distance / 64), tail(distance)])
+  }
+}
+
+inline fn single_byte(point: Size) -> u8? {
+  match point {
+    0..=0x7F => u8(point)
+    0x2FF0..=0x2FFF => first_operator + u8(point - 0x2FF0)
+    0x31EF => subtraction
+    else => none
+  }
+}
+
+fn tail(bits: Size) -> u8 { first_tail + u8(bits % 64) }
+
+fn tail_bits(byte: u8) -> Int { Int(byte % 64) }
+
+pub fn encode(text: Str) -> List<u8> {
+  var bytes = List<u8>()
+  for character in text.chars { write(edit bytes, character) }
+  bytes
+}
+
+// Returns none unless all of the bytes are whole characters.
+pub fn decode(bytes: [u8]) -> Text? {
+  var text = "", at: Size = 0
+  while at < bytes.size {
+    :character(character, width) = read_first(bytes[at..]) else return none
+    text.push_char(character)
+    at += width
+  }
+
+  text
+}
+
+fn spelling(character: Char) -> List<u8> {
+  var bytes = List<u8>()
+  write(edit bytes, character)
+  bytes
+}
+
+// Every character reads back as itself, whatever follows it.
+pub proof fn reads_back(character: Char, rest: [u8]) {
+  require rest.size + 4 <= Size.max_items()
+  claim read_first(spelling(character) + rest) is :character(found, width)
+    and found == character
+    and width == spelling(character).size
+}
+
+// No other bytes read as that character.
+pub proof fn has_one_spelling(bytes: [u8]) {
+  claim if read_first(bytes) is :character(found, width) { bytes[..width] == spelling(found) }
+}
