@@ -1,0 +1,110 @@
+// Finds where a description ends. A description is a layout operator and then its parts, each of
+// which is a character or another description, as in ⿰木⿱日月.
+
+must only panic explicitly
+
+import ./encoding
+
+pub type Arity = Int where 1 <= it <= 3
+
+pub type Role =
+  | operator(Arity)
+  | part
+  | selector  // It chooses a variant of the part before it, and so belongs to that part.
+  | other
+
+// Punctuation is never a part, so an unfinished description can't swallow a full stop. Nor is ？,
+// since two unreadable parts needn't be the same part.
+pub table role(character: Char) -> Role {
+  '\u{4E00}'..='\u{9FFF}' => :part  // Han
+  '⿲' or '⿳'            => :operator(3)
+  '⿾' or '⿿'            => :operator(1)
+  '⿰'..='⿽' or '㇯'     => :operator(2)
+  '\u{2E80}'..='\u{2FDF}' or '\u{31C0}'..='\u{31EE}' => :part  // radicals and strokes
+  '々' or '〇'            => :part
+  '\u{3400}'..='\u{4DBF}' or '\u{20000}'..='\u{3FFFF}' => :part    // rarer Han
+  '\u{F900}'..='\u{FAFF}' => :part                                 // compatibility variants
+  '\u{E000}'..='\u{F8FF}' or '\u{100000}'..='\u{10FFFD}' => :part  // a publisher's own characters
+  '\u{FE00}'..='\u{FE0F}' or '\u{E0100}'..='\u{E01EF}' => :selector
+  else                    => :other
+}
+
+// How far a description has got. Each operator fills one place and opens some more, so the total
+// of open places is enough to find the end, at any depth and without a stack.
+pub type Progress { pub readonly missing_parts: Size, follows_part: Bool }
+
+pub fn Progress.new() -> Progress { Progress { missing_parts: 1, follows_part: false } }
+
+// Returns false if the character doesn't belong to the description.
+inline fn Progress.accept(edit self, next: Role) -> Bool {
+  // Other text is never drawn in, and a finished description takes only its last part's selectors.
+  claim if next is :other { not result }
+  claim if next is :part | :operator(_) { result == (old @missing_parts > 0) }
+  claim if next is :selector { result == old @follows_part }
+
+  match next {
+    :part if @missing_parts > 0 => {
+      @missing_parts -= 1
+      @follows_part = true
+    }
+    :operator(arity) if @missing_parts > 0 => {
+      @missing_parts = Size.of(@missing_parts + arity - 1) else panic("no book has 2^55 bytes")
+      @follows_part = false
+    }
+    :selector => return @follows_part
+    :part | :operator(_) | :other => return false
+  }
+
+  true
+}
+
+// The bytes that belong to a description. If it hasn't ended, later input may add to them.
+pub data Extent { size: Size, has_ended: Bool }
+
+// Reads as much of a description as the bytes hold. `is_last` says that no input follows them.
+pub inline fn Progress.scan(edit self, bytes: [u8], is_last: Bool) -> Extent {
+  claim result.size <= bytes.size
+
+  var size: Size = 0
+  loop {
+    match encoding.read_first(bytes[size..]) {
+      :character(character, width) => {
+        if not @accept(role(character)) { break }
+        size += width
+      }
+      :cut_off => return Extent { size, has_ended: is_last }
+      :damaged => break
+    }
+  }
+
+  Extent { size, has_ended: true }
+}
+
+pub fn starts_here(bytes: [u8]) -> Bool {
+  bytes.first() is some(byte) and encoding.first_operator <= byte <= encoding.subtraction
+}
+
+// Whether the bytes are one finished description, and nothing else.
+pub fn is_whole(bytes: [u8]) -> Bool {
+  var progress = Progress()
+  extent = progress.scan(bytes, is_last: true)
+  starts_here(bytes) and extent.size == bytes.size and progress.missing_parts == 0
+}
+
+pub data Need { operator: Char, parts: Arity }
+
+// Says how many parts each operator of an unfinished description still needs, in the order that a
+// typist would supply them. A part that has been begun counts as given.
+pub fn needs(typed: Str) -> List<Need> {
+  var open = List<Need>()
+  for character in typed.chars {
+    if role(character) is :selector { continue }
+    if open.pop() is some(need) and need.parts > 1 {
+      open.push(Need { ..need, parts: need.parts - 1 })
+    }
+
+    if role(character) is :operator(parts) { open.push(Need { operator: character, parts }) }
+  }
+
+  open.reversed()
+}
