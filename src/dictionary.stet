@@ -1,0 +1,72 @@
+// The bounded dictionary, which gives each standard form one code. Nothing is ever evicted, since
+// a code that has been streamed out can't be taken back.
+
+must only panic explicitly
+
+import ./encoding
+
+// The codes are Unicode's private-use plane 15, so that a font can be drawn for them.
+pub const first_code = 0xF0000
+pub const max_codes = 65_534
+
+// The room in one entry. A character of 64 strokes takes about 256 bytes, stroke by stroke.
+pub const max_form_bytes = 1024
+
+pub type Capacity = Int where 1 <= it <= max_codes
+
+pub fn is_code(character: Char) -> Bool { first_code <= Int(character) < first_code + max_codes }
+
+data Entry { uses: Int, first_line: Int, first_typed: List<u8> }
+
+// A form's code comes from its position in `entries`.
+pub type Dictionary { capacity: Capacity, entries: Map<List<u8>, Entry> }
+  claim @entries.size <= @capacity
+
+pub fn Dictionary.new(capacity: Capacity) -> Dictionary { Dictionary { capacity, entries: Map() } }
+
+// Counts a use of a form and returns its code, or none if the form is new and there's no room.
+pub fn Dictionary.resolve(edit self, form: [u8], typed: [u8], line: Int) -> Char? {
+  claim (result is none) == (not (old @entries).has(form) and old @entries.size == @capacity)
+
+  // The code is that of the one entry whose form has exactly these bytes.
+  claim if result is some(code) {
+    0 <= Int(code) - first_code < @entries.size and every i in 0..@entries.size {
+      (@entries.key_at(i) == form) == (Int(code) == first_code + i)
+    }
+  }
+
+  // No earlier form loses its code, or moves to another.
+  claim @entries.size >= old @entries.size and @capacity == old @capacity
+  claim every i in 0..old @entries.size { @entries.key_at(i) == (old @entries).key_at(i) }
+
+  if @entries.position(form) is some(position) {
+    @entries.value_at(position).uses += 1
+    return code_at(position)
+  }
+
+  if @entries.size == @capacity { return none }
+  code_at(@entries.position_or_insert(form, Entry {
+    uses: 1,
+    first_line: line,
+    first_typed: typed,
+  }))
+}
+
+fn code_at(position: Int) -> Char {
+  require 0 <= position < max_codes
+  claim Int(result) == first_code + position
+
+  Char.of(u32(first_code + position)) else panic("plane 15 holds only characters")
+}
+
+// Passes each line of the list of characters to be drawn, which is a table with tabs.
+pub fn Dictionary.write_list<E>(self, add: fn([u8]) fails E) {
+  add("code\tform\tuses\tfirst line\tfirst typed as\n")
+  for position in 0..@entries.size {
+    code = Int(code_at(position)).hex(5).upper_ascii()
+    form = encoding.decode(@entries.key_at(position)) else panic("a form is whole characters")
+    entry = @entries.value_at(position)
+    typed = encoding.decode(entry.first_typed) else panic("a description is whole characters")
+    add("U+{code}\t{form}\t{entry.uses}\t{entry.first_line}\t{typed}\n")
+  }
+}
