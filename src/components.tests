@@ -1,0 +1,61 @@
+const sample = "\u{FEFF}# Trees\r\n森 ⿱木林\r\n\r\n林\t⿰木木  # a wood\r\n𠀀 ⿱一林\u{FE00}"
+
+fn expanded(typed: Str, table: Str = sample) -> Text? {
+  var form = List<u8>()
+  if parse(table).expand(encoding.encode(typed), edit form) { encoding.decode(form) } else { none }
+}
+
+test "components are expanded all the way down, whatever their order in the table" {
+  expect expanded("⿲森口林") == "⿲⿱木⿰木木口⿰木木"
+  expect expanded("⿰口𪚥") == "⿰口𪚥"
+  expect expanded("⿰口林", "") == "⿰口林"
+}
+
+test "a component's variant isn't expanded" {
+  expect expanded("⿰林\u{E0100}林") == "⿰林\u{E0100}⿰木木"
+  expect expanded("⿾𠀀") == "⿾⿱一林\u{FE00}"
+}
+
+test "a line has to be one part and one finished description" {
+  row = each(
+    "林",
+    "林 ⿰木",
+    "林 ⿰木木木",
+    "林 ⿰木木 木",
+    "林林 ⿰木木",
+    "A ⿰木木",
+    "⿱ ⿰木木",
+    "士 土",
+  )
+  expect parse("\n{row}") fails BadLine { line: 2, mistake: :not_a_definition }
+}
+
+test "a component has one definition, which can't lead back to it" {
+  expect parse("林 ⿰木木\n林 ⿱木木") fails BadLine { line: 2, mistake: :defined_twice('林') }
+  expect parse("林 ⿰木林") fails BadLine { line: 1, mistake: :contains_itself('林') }
+  expect parse("焚 ⿱林火\n林 ⿰木森\n森 ⿱木林") fails BadLine {
+    line: 3,
+    mistake: :contains_itself('森'),
+  }
+}
+
+test "a table that would merge two characters is refused" {
+  expect parse("土 ⿱十一\n士 ⿱十一") fails BadLine { line: 2, mistake: :lookalikes('土', '士') }
+  expect parse("土 ⿱十一\n士 ⿱⿻一丨一\n十 ⿻一丨") fails BadLine {
+    line: 2,
+    mistake: :lookalikes('土', '士'),
+  }
+}
+
+test "a form can just fill a dictionary entry" {
+  table = "林 {"⿾".repeat(1020)}木"
+  expect expanded("⿿林", table) == "⿿{"⿾".repeat(1020)}木"
+  expect expanded("⿿⿿林", table) is none
+  expect parse("林 {"⿾".repeat(1022)}木") fails BadLine { line: 1, mistake: :too_long('林') }
+}
+
+test "a table that doubles on each line is refused before it fills memory" {
+  names = List.filled_by(100, i => Char.of(u32(0x4E00 + i)) else panic("these are Han"))
+  rows = List.filled_by(99, i => "{names[i + 1]} ⿰{names[i]}{names[i]}")
+  expect parse(rows.join("\n")) fails BadLine { line: 9, mistake: :too_long(_) }
+}
