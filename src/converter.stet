@@ -1,0 +1,131 @@
+// Converts a book a piece at a time. A piece may end anywhere, even inside a character.
+
+import ./components { Components }
+import ./description { Progress }
+import ./dictionary { Capacity, Dictionary, max_form_bytes }
+import ./encoding
+import ./report { Place, Problem, Report }
+
+pub data Output { book: List<u8> = [], reports: List<Report> = [] }
+
+// The book already holds a code, which nobody could tell from one that this run gives out.
+pub data CodeInBook { place: Place }
+
+// A description that's too long to get a code. It's passed through as it arrives.
+data Overlong { place: Place, progress: Progress }
+
+pub type Converter {
+  components: Components,
+  pub readonly dictionary: Dictionary,
+  held: List<u8> = [],                          // the input that can't be judged until more arrives
+  place: Place = Place { line: 1, offset: 0 },  // of the first byte that hasn't been dealt with
+  overlong: Overlong? = none,
+  damage_end: Int? = none,  // the offset just after the latest damaged byte
+  form: List<u8> = [],      // scratch space, kept so that a description needn't allocate
+}
+
+pub fn Converter.new(take known: Components, capacity: Capacity) -> Converter {
+  Converter { components: known, dictionary: Dictionary(capacity) }
+}
+
+// Adds to `output` all that this piece settles. The book's last piece may be empty.
+pub fn Converter.feed(edit self, piece: [u8], is_last: Bool, edit output: Output) {
+  var input = replace(edit @held, []), at: Size = 0
+  input.extend(piece)
+  while @step(input[at..], is_last, edit output) is some(size) {
+    at += size
+    @place.offset += size
+  }
+
+  input.remove_range(0, at)
+  @held = input
+}
+
+// A step deals with the start of the input, and returns how many bytes that took. It returns none
+// if it needs more input.
+fn Converter.step(edit self, input: [u8], is_last: Bool, edit output: Output) -> Size? {
+  if @overlong is some(overlong) {
+    @step_overlong(overlong, input, is_last, edit output)
+  } else if description.starts_here(input) {
+    @step_description(input, is_last, edit output)
+  } else {
+    @step_character(input, is_last, edit output)
+  }
+}
+
+fn Converter.step_character(edit self, input: [u8], is_last: Bool, edit output: Output) -> Size? {
+  match encoding.read_first(input) {
+    :character(character, width) => {
+      if dictionary.is_code(character) { fail CodeInBook { place: @place } }
+      if character == '\n' { @place.line += 1 }
+      output.book.extend(input[..width])
+      width
+    }
+    :cut_off if input.is_empty() or not is_last => none
+    :cut_off | :damaged => {
+      is_new_run = @damage_end != @place.offset
+      if is_new_run {
+        output.reports.push(Report { place: @place, problem: :damaged })
+      }
+
+      @damage_end = @place.offset + 1
+      output.book.push(input[0])
+      1
+    }
+  }
+}
+
+fn Converter.step_description(edit self, input: [u8], is_last: Bool, edit output: Output) -> Size? {
+  var progress = Progress()
+  extent = progress.scan(input, is_last)
+  typed = input[..extent.size]
+  if typed.size > max_form_bytes {
+    // Expanding never shortens a description, so there's no point in holding this one.
+    output.book.extend(typed)
+    @overlong = Overlong { place: @place, progress }
+  } else if not extent.has_ended {
+    return none
+  } else if progress.missing_parts > 0 {
+    output.keep(typed, @place, :unfinished(text_of(typed)))
+  } else if not @components.expand(typed, edit @form) {
+    output.keep(typed, @place, :too_long(0))
+  } else if @dictionary.resolve(@form, typed, @place.line) is some(code) {
+    encoding.write(edit output.book, code)
+  } else {
+    output.keep(typed, @place, :dictionary_full(text_of(typed)))
+  }
+
+  typed.size
+}
+
+fn Converter.step_overlong(
+  edit self,
+  overlong: Overlong,
+  input: [u8],
+  is_last: Bool,
+  edit output: Output,
+) -> Size? {
+  var progress = overlong.progress
+  extent = progress.scan(input, is_last)
+  typed = input[..extent.size]
+  if extent.has_ended {
+    output.keep(typed, overlong.place, :too_long(progress.missing_parts))
+    @overlong = none
+  } else if typed.is_empty() {
+    return none
+  } else {
+    output.book.extend(typed)
+    @overlong = Overlong { ..overlong, progress }
+  }
+
+  typed.size
+}
+
+fn Output.keep(edit self, typed: [u8], place: Place, take problem: Problem) {
+  @book.extend(typed)
+  @reports.push(Report { place, problem })
+}
+
+fn text_of(typed: [u8]) -> Text {
+  encoding.decode(typed) else panic("a description is undamaged")
+}

@@ -1,0 +1,44 @@
+// What the editors are told about the places that need their attention.
+
+import ./description
+import ./dictionary { max_form_bytes }
+
+// A position in the book as it was typed. Lines count from 1, and bytes from 0.
+pub data Place { line: Int, offset: Int }
+
+pub fn Place.describe(self) -> Text { "line {@line}, byte {@offset}" }
+
+pub type Problem =
+  | unfinished(typed: Text)
+  | dictionary_full(typed: Text)
+  | too_long(missing_parts: Int)
+  | damaged
+
+pub data Report { place: Place, problem: Problem }
+
+pub fn Report.message(self) -> Text {
+  reason = match @problem {
+    :unfinished(typed) => {
+      needs = description.needs(typed).map(need => "{need.operator} needs {more(need.parts)}")
+      "{typed} is unfinished: {needs.join(", then ")}"
+    }
+    :dictionary_full(typed) => "{typed} has no code: the dictionary is full"
+    :too_long(0) => "a description has no code: it expands to more than {max_form_bytes} bytes"
+    :too_long(parts) => "a very long description is unfinished: it needs {more(parts)}"
+    :damaged => "these bytes aren't Zupu"
+  }
+
+  "{@place.describe()}: {reason}"
+}
+
+fn more(parts: Int) -> Text { parts.with_noun("more part", "more parts") }
+
+test "a message says where the problem is, and what's missing" {
+  place = Place { line: 3, offset: 40 }
+  expect Report { place, problem: :unfinished("⿲⿱日") }.message()
+    == "line 3, byte 40: ⿲⿱日 is unfinished: ⿱ needs 1 more part, then ⿲ needs 2 more parts"
+  expect Report { place, problem: :too_long(0) }.message()
+    == "line 3, byte 40: a description has no code: it expands to more than 1024 bytes"
+  expect Report { place, problem: :too_long(7) }.message()
+    == "line 3, byte 40: a very long description is unfinished: it needs 7 more parts"
+}
