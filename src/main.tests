@@ -1,0 +1,97 @@
+// These tests run the real main on a simulated machine.
+
+import server/scenarios {
+  CommandResult, becomes_true, check_all_or_nothing, check_concurrent, read_file, run_command,
+  start_command, write_file,
+}
+import ./encoding
+
+const header = "code\tform\tuses\tfirst line\tfirst typed as\n"
+
+fn with_tool(scene: fn()) {
+  scenarios.run(main, autostart: false, files: [("known", "林 ⿰木木"), ("list", "old")], () => {
+    write_file("book", encoding.encode("長子\n⿱林火，⿱⿰木木火。"))
+    scene()
+  })
+}
+
+// Runs a command whose input and output are Zupu.
+fn run_on(arguments: Str, input: Str = "") -> CommandResult {
+  process = start_command(arguments)
+  process.type_bytes(encoding.encode(input))
+  process.close_input()
+  exit_code = process.wait_for_exit(1m) else panic("it didn't finish")
+  stdout = encoding.decode(process.stdout_bytes()) else panic("the output isn't Zupu")
+  CommandResult { exit_code, stdout, stderr: process.stderr() }
+}
+
+fn failure(message: Str) -> CommandResult {
+  CommandResult { exit_code: 2, stderr: "zupu: {message}\n" }
+}
+
+test "convert prints the book and saves the list" with scenarios {
+  with_tool(() => {
+    expect run_on("convert book --components known --list list")
+      == CommandResult { stdout: "長子\n\u{F0000}，\u{F0000}。" }
+    expect read_file("list") == "{header}U+F0000\t⿱⿰木木火\t2\t2\t⿱林火\n"
+  })
+}
+
+test "what's kept as typed is reported, and the exit code is 1" with scenarios {
+  with_tool(() => {
+    ended = run_on("convert --list list --max-codes 1", "⿰口土⿰口士\n⿰口")
+    expect ended.exit_code == 1 and ended.stdout == "\u{F0000}⿰口士\n⿰口"
+    expect ended.stderr.lines() == [
+      "zupu: line 1, byte 7: ⿰口士 has no code: the dictionary is full",
+      "zupu: line 2, byte 15: ⿰口 is unfinished: ⿰ needs 1 more part",
+    ]
+    expect read_file("list") == "{header}U+F0000\t⿰口土\t1\t1\t⿰口土\n"
+  })
+}
+
+test "text comes out before the input has ended" with scenarios {
+  with_tool(() => {
+    process = start_command("convert --list list")
+    process.type_bytes(encoding.encode("⿰口土，⿰口"))
+    expect becomes_true(1s, () => process.stdout_bytes() == encoding.encode("\u{F0000}，"))
+    process.type_bytes(encoding.encode("土"))
+    process.close_input()
+    expect process.wait_for_exit(1m) == 0
+    expect process.stdout_bytes() == encoding.encode("\u{F0000}，\u{F0000}")
+  })
+}
+
+test "a run that fails says why, and leaves the list alone" with scenarios {
+  with_tool(() => {
+    write_file("bad", "土 ⿱十一\n士 ⿱十一")
+    expect run_command("convert book --list list --components bad") == failure(
+      "components, line 2: 土 and 士 expand to the same form, so names with them would be merged"
+    )
+    expect run_command("convert lost --list list") == failure("lost: no such file or folder")
+    expect run_command("convert book --list lost/list")
+      == failure("lost/list: no such file or folder")
+    expect run_on("convert --list list", "\u{F0000}")
+      == failure("line 1, byte 0: this is already a code, so convert the book as it was typed")
+    expect run_command("convert book --list list --max-codes 65535").exit_code == 2
+    expect read_file("list") == "old"
+  })
+}
+
+test "the list can't replace an input" with scenarios {
+  with_tool(() => {
+    for input in ["./book", "known"] {
+      expect run_command("convert book --components known --list {input}")
+        == failure("--list needs a file of its own")
+    }
+  })
+}
+
+test "whatever fails, the list is the old one or the new one" with scenarios {
+  with_tool(() => check_all_or_nothing("convert book --list list"))
+}
+
+test "two runs at once leave one whole list" with scenarios {
+  with_tool(() => {
+    check_concurrent("convert book --list list", "convert book --list list --components known")
+  })
+}
