@@ -6,10 +6,13 @@ import system
 import ./components { BadLine, Components }
 import ./converter { CodeInBook, Converter, Output }
 import ./dictionary { Capacity, max_codes }
+import ./transcoder { Direction, Transcoder }
 
 // Gives each rare name character that's typed as a description of its parts one code.
 type Command =
-  | convert(Convert)  // replace descriptions with codes, and list the characters to be drawn
+  | convert(Convert)   // replace descriptions with codes, and list the characters to be drawn
+  | encode(Transcode)  // turn UTF-8 into Zupu
+  | decode(Transcode)  // turn Zupu into UTF-8
 
 data Convert {
   book: cli.File?,                  // the book, in Zupu (default: standard input)
@@ -18,8 +21,13 @@ data Convert {
   max_codes: Capacity = max_codes,  // give out at most N codes
 }
 
+data Transcode {
+  file: cli.File?,  // the text (default: standard input)
+}
+
 Command is cli.Cli
 Convert is cli.Cli { book as "BOOK" }
+Transcode is cli.Cli { file as "FILE" }
 
 table Exit | code: u8 {
   clean    | 0
@@ -68,6 +76,16 @@ fn flush(edit output: Output) {
   output.reports.clear()
 }
 
+fn transcode(options: Transcode, direction: Direction) -> Exit {
+  var transcoder = Transcoder(direction)
+  each_piece(options.file, (piece, is_last) => io.write_stdout(transcoder.feed(piece, is_last)))
+  if transcoder.damaged_bytes == 0 { return :clean }
+
+  count = transcoder.damaged_bytes.with_noun("byte", "bytes")
+  io.print_error("zupu: U+FFFD stands for {count} that couldn't be read as {direction.source}")
+  :reported
+}
+
 // Passes each piece of the input as it arrives, and then an empty one that's marked as the last.
 fn each_piece<E>(file: cli.File?, handle: fn([u8], Bool) fails E) {
   var reader = io.reader_or_stdin(file?.path())
@@ -82,6 +100,8 @@ fn each_piece<E>(file: cli.File?, handle: fn([u8], Bool) fails E) {
 fn run(command: Command) -> Exit {
   match command {
     :convert(options) => convert(options)
+    :encode(options) => transcode(options, :encode)
+    :decode(options) => transcode(options, :decode)
   }
 }
 

@@ -95,3 +95,15 @@ test "two runs at once leave one whole list" with scenarios {
     check_concurrent("convert book --list list", "convert book --list list --components known")
   })
 }
+
+test "encode and decode carry text to and from UTF-8" with scenarios {
+  with_tool(() => {
+    expect run_on("encode known") == CommandResult { stdout: "林 ⿰木木" }
+    expect run_command("decode book") == CommandResult { stdout: "長子\n⿱林火，⿱⿰木木火。" }
+    expect run_command("decode", input: [0xFF, 0x80]) == CommandResult {
+      exit_code: 1,
+      stdout: "\u{FFFD}⿰",
+      stderr: "zupu: U+FFFD stands for 1 byte that couldn't be read as Zupu\n",
+    }
+  })
+}
