@@ -4,6 +4,7 @@ import ./components { Components }
 import ./description { Progress }
 import ./dictionary { Capacity, Dictionary, max_form_bytes }
 import ./encoding
+import ./prose
 import ./report { Place, Problem, Report }
 
 pub data Output { book: List<u8> = [], reports: List<Report> = [] }
@@ -49,8 +50,16 @@ fn Converter.step(edit self, input: [u8], is_last: Bool, edit output: Output) ->
   } else if description.starts_here(input) {
     @step_description(input, is_last, edit output)
   } else {
-    @step_character(input, is_last, edit output)
+    @step_text(input, is_last, edit output)
   }
+}
+
+fn Converter.step_text(edit self, input: [u8], is_last: Bool, edit output: Output) -> Size? {
+  run = prose.leading_run(input)
+  if run.size == 0 { return @step_character(input, is_last, edit output) }
+  output.book.extend(input[..run.size])
+  @place.line += run.newlines
+  run.size
 }
 
 fn Converter.step_character(edit self, input: [u8], is_last: Bool, edit output: Output) -> Size? {
