@@ -37,13 +37,19 @@ table Exit | code: u8 {
 
 type ListIsInUse {}
 
-fn convert(options: Convert) -> Exit {
-  for input in [options.book, options.components] {
-    if input is some(file) and io.is_same_file(file.path(), options.list.path()) {
-      fail ListIsInUse {}
-    }
-  }
+// Saving the list replaces a file, which mustn't be the book, as in `--list book < book`.
+fn is_list_in_use(options: Convert) -> Bool {
+  list = options.list.path()
+  if io.stat(list)?.kind != :file { return false }
+  [options.book, options.components].any(
+    input => input is some(file) and io.is_same_file(file.path(), list)
+  )
+    or io.is_same_file("/dev/stdin", list)
+    or io.is_same_file("/dev/stdout", list)
+}
 
+fn convert(options: Convert) -> Exit {
+  if is_list_in_use(options) { fail ListIsInUse {} }
   known = if options.components is some(file) {
     components.parse(io.read_text(file.path()))
   } else {

@@ -1,0 +1,22 @@
+#!/bin/sh
+# The list mustn't replace a book that the shell opened, which a simulated machine can't show.
+set -e
+
+refused() {
+  status=0
+  "$PROGRAM" "$@" 2> errors || status=$?
+  test $status = 2
+  grep -q 'needs a file of its own' errors
+}
+
+echo '⿰木木' | "$PROGRAM" encode > book
+cp book original
+refused convert --list book < book
+cmp book original
+refused convert book --list converted > converted
+
+echo old > list
+"$PROGRAM" convert --list list < book > converted
+cat book | "$PROGRAM" convert --list list | cmp - converted
+grep -q '⿰木木' list
+"$PROGRAM" convert book --list /dev/null > /dev/null
