@@ -1,0 +1,102 @@
+#!/usr/bin/env python3
+"""Runs the built program at its limits, and checks it against a second Zupu encoder."""
+import os
+import random
+import subprocess
+from pathlib import Path
+
+PROGRAM = os.environ["PROGRAM"]
+MAX_CODES = 65534
+
+
+def spell(point):
+    if point < 0x80:
+        return [point]
+    if 0x2FF0 <= point <= 0x2FFF:
+        return [0x80 + point - 0x2FF0]
+    if point == 0x31EF:
+        return [0x90]
+    if point < 0x10000:
+        return [0xA0 | point >> 12, 0xC0 | point >> 6 & 63, 0xC0 | point & 63]
+    point -= 0x10000
+    return [0xB0 | point >> 18] + [0xC0 | point >> shift & 63 for shift in (12, 6, 0)]
+
+
+def zupu(text):
+    return bytes(byte for character in text for byte in spell(ord(character)))
+
+
+def run(arguments, data, exit_code):
+    ended = subprocess.run([PROGRAM, *arguments.split()], input=data, capture_output=True)
+    assert ended.returncode == exit_code, (arguments, ended.returncode, ended.stderr[-300:])
+    return ended.stdout, ended.stderr.decode().splitlines()
+
+
+def listed():
+    return [row.split("\t") for row in Path("list").read_text("utf-8").splitlines()[1:]]
+
+
+def every_character():
+    text = "".join(chr(point) for point in range(0x110000) if not 0xD800 <= point < 0xE000)
+    assert run("encode", text.encode(), 0) == (zupu(text), [])
+    assert run("decode", zupu(text), 0) == (text.encode(), [])
+
+    special = [*range(0x2FF0, 0x3000), 0x31EF, *range(0xF0000, 0xF0000 + MAX_CODES)]
+    prose = zupu(text.translate(dict.fromkeys(special)))
+    assert run("convert --list list", prose, 0) == (prose, [])
+
+
+def full_dictionary():
+    """Each entry is filled to its last byte, and then there's one form too many."""
+    wood = "⿾" * 1016 + "木"
+    Path("known").write_text(f"林 {wood}", "utf-8")
+    parts = [chr(0x20000 + i) for i in range(MAX_CODES + 1)]
+    book = zupu("".join(f"⿰林{part}\n" for part in parts))
+    codes = "".join(f"{chr(0xF0000 + i)}\n" for i in range(MAX_CODES))
+    output, reports = run("convert --list list --components known", book * 2, 1)
+    assert output == zupu(f"{codes}⿰林{parts[-1]}\n") * 2
+    assert len(reports) == 2 and all(line.endswith("the dictionary is full") for line in reports)
+    assert listed() == [
+        [f"U+{0xF0000 + i:X}", f"⿰{wood}{part}", "2", str(i + 1), f"⿰林{part}"]
+        for i, part in enumerate(parts[:-1])
+    ]
+
+
+def large_table():
+    """All of planes 2 and 3 are components, in chains that are 512 deep."""
+    rows = []
+    for point in range(0x20000, 0x40000):
+        inner = 0x4E00 + (point - 0x20000) // 512 if point % 512 == 511 else point + 1
+        rows.append(f"{chr(point)} ⿾{chr(inner)}")
+    Path("known").write_text("\n".join(rows), "utf-8")
+    run("convert --list list --components known", zupu("⿿𠀀"), 0)
+    assert listed() == [["U+F0000", "⿿" + "⿾" * 512 + "一", "1", "1", "⿿𠀀"]]
+
+
+def long_book():
+    line, count = "十七世{}公，字德遠，生於光緒十九年，葬於祖山之陽。\n", 1_000_000
+    output, _ = run("convert --list list", zupu(line.format("⿰王⿱日月")) * count, 0)
+    assert output == zupu(line.format("\U000F0000")) * count
+    assert listed() == [["U+F0000", "⿰王⿱日月", str(count), "1", "⿰王⿱日月"]]
+
+
+def endless_description():
+    book = zupu("⿲") * 50_000_000
+    assert run("convert --list list", book, 1) == (book, [
+        "zupu: line 1, byte 0: a very long description is unfinished: "
+        "it needs 100,000,001 more parts"
+    ])
+
+
+def noise():
+    """Random bytes hold no description and no code once their lead bytes are taken out."""
+    book = random.Random(1).randbytes(1_000_000).translate(None, bytes([*range(0x80, 0x91), 0xB3]))
+    assert run("convert --list list", book, 1)[0] == book
+
+
+every_character()
+full_dictionary()
+large_table()
+long_book()
+endless_description()
+noise()
