@@ -20,3 +20,16 @@
 5. Every code in the converted book is on the list to be drawn, once, with its form.
 6. A book of any length converts in bounded memory, and the result doesn't depend on how it was cut
    into pieces on its way in.
+
+## Other rules
+- A description that's kept as typed is kept whole, with any finished descriptions inside it.
+- A component is expanded only inside a description, and not if a variation selector follows it.
+- A description gets a code even if it spells a known component: ⿰木木 doesn't become 林.
+- ？ isn't a part, since two unreadable parts needn't be the same. 々 and 〇 are parts.
+- A table of components is refused if it defines one twice, as a single other character, in terms of
+  itself, or as more than a dictionary entry holds.
+- `convert` keeps damaged bytes, and reports each run of them once. `encode` and `decode` write
+  U+FFFD for each, report how many there were, and exit with 1.
+- Reports give positions in the input. Lines count from 1 and end at LF, and bytes count from 0.
+- The list is saved whole, after the last of the book is written. It can't be the same file as the
+  book, the table or the output.
