@@ -14,7 +14,7 @@ code, and lists the characters to be drawn. All other text is unchanged.
 `convert` reads and writes the Zupu encoding, below. `encode` and `decode` go from and to UTF-8.
 Each reads standard input if no file is named. The sample has one mistake, which is kept as typed:
 
-    zupu: line 5, byte 130: ⿱⿰日 is unfinished: ⿰ needs 1 more part, then ⿱ needs 1 more part
+    zupu: line 5, byte 117: ⿱⿰日 is unfinished: ⿰ needs 1 more part, then ⿱ needs 1 more part
 
 The list is UTF-8, with tabs. Here ⿰王森 and ⿰王⿱木林 share a code, and the two sons don't:
 
@@ -36,6 +36,7 @@ book's volumes into one run, and always convert the book as it was typed.
   all expanded. It never rearranges or substitutes, so ⿲木木木 and ⿰木⿰木木 are two forms.
 - **The dictionary** has 65,534 codes, U+F0000 to U+FFFFD, or fewer with `--max-codes`. An entry holds
   a form of up to 1,024 bytes. A description that doesn't fit is kept as typed, and reported.
+  Those codes are reserved, and a book that already holds one is refused.
 
 ## The Zupu encoding
 | Bytes | Character |
