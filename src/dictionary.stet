@@ -22,7 +22,11 @@ data Entry { uses: Int, first_line: Int, first_typed: List<u8> }
 pub type Dictionary { capacity: Capacity, entries: Map<List<u8>, Entry> }
   claim @entries.size <= @capacity
 
-pub fn Dictionary.new(capacity: Capacity) -> Dictionary { Dictionary { capacity, entries: Map() } }
+pub fn Dictionary.new(capacity: Capacity) -> Dictionary {
+  claim result.capacity == capacity and result.entries.is_empty()
+
+  Dictionary { capacity, entries: Map() }
+}
 
 // Counts a use of a form and returns its code, or none if the form is new and there's no room.
 pub fn Dictionary.resolve(edit self, form: [u8], typed: [u8], line: Int) -> Char? {
