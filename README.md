@@ -32,6 +32,10 @@ book's volumes into one run, and always convert the book as it was typed.
 - **A part** is another description, or a Han character, radical, stroke or private-use character,
   with any variation selectors after it. Anything else, such as punctuation or the end of a line,
   ends the description.
+  - Han is 々, 〇, U+3400–4DBF, U+4E00–9FFF, U+F900–FAFF, and planes 2 and 3.
+  - Radicals are U+2E80–2FDF, and strokes are U+31C0–31EE.
+  - Private use is U+E000–F8FF and U+100000–10FFFD. Plane 15 is kept for the codes.
+  - Selectors are U+FE00–FE0F and U+E0100–E01EF.
 - **Known components** are in a UTF-8 table like sample/components.txt. The standard form has them
   all expanded. It never rearranges or substitutes, so ⿲木木木 and ⿰木⿰木木 are two forms.
 - **The dictionary** has 65,534 codes, U+F0000 to U+FFFFD, or fewer with `--max-codes`. An entry holds

@@ -29,6 +29,27 @@ pub table role(character: Char) -> Role {
   else                    => :other
 }
 
+// The roles again, as README.md gives them. test/roles.py checks them against Unicode's own data.
+pub proof fn roles_are_as_documented(character: Char) {
+  spec point = Int(character)
+  claim (role(character) == :operator(1)) == ['⿾', '⿿'].has(character)
+  claim (role(character) == :operator(2))
+    == ['⿰', '⿱', '⿴', '⿵', '⿶', '⿷', '⿸', '⿹', '⿺', '⿻', '⿼', '⿽', '㇯'].has(character)
+  claim (role(character) == :operator(3)) == ['⿲', '⿳'].has(character)
+  claim (role(character) == :selector) == (0 <= point - 0xFE00 < 16 or 0 <= point - 0xE0100 < 240)
+  claim (role(character) == :part)
+    == (is_han(point) or is_radical_or_stroke(point) or is_publishers_own(point))
+}
+
+spec fn is_han(point: Int) -> Bool {
+  point is 0x3005 | 0x3007 | 0x3400..=0x4DBF | 0x4E00..=0x9FFF | 0xF900..=0xFAFF
+    or point / 0x10000 is 2 | 3
+}
+
+spec fn is_radical_or_stroke(point: Int) -> Bool { point is 0x2E80..=0x2FDF | 0x31C0..=0x31EE }
+
+spec fn is_publishers_own(point: Int) -> Bool { point is 0xE000..=0xF8FF | 0x100000..=0x10FFFD }
+
 // How far a description has got. Each operator fills one place and opens some more, so the total
 // of open places is enough to find the end, at any depth and without a stack.
 pub type Progress { pub readonly missing_parts: Size, follows_part: Bool }
