@@ -29,6 +29,7 @@ pub type Reading =
 // Reads the character that the bytes start with.
 pub inline fn read_first(bytes: [u8]) -> Reading {
   claim if result is :character(_, width) { width <= bytes.size }
+  claim result == reading(bytes)
 
   lead = bytes.first() else return :cut_off
   if first_short_lead <= lead < first_long_lead {
@@ -68,6 +69,8 @@ inline fn checked(point: Int, width: Width) -> Reading {
 }
 
 pub fn write(edit output: List<u8>, character: Char) {
+  claim output == old output + spelled(character)
+
   point = Int(character)
   if single_byte(point) is some(byte) {
     output.push(byte)
@@ -101,14 +104,83 @@ pub fn encode(text: Str) -> List<u8> {
 
 // Returns none unless all of the bytes are whole characters.
 pub fn decode(bytes: [u8]) -> Text? {
+  claim if result is some(text) { spelled_text(text) == bytes }
+
   var text = "", at: Size = 0
   while at < bytes.size {
+    invariant spelled_text(text) == bytes[..at]
+
     :character(character, width) = read_first(bytes[at..]) else return none
+    proof utf8_push(text, Int(character))
+    proof reads_only_its_spelling(bytes[at..])
     text.push_char(character)
     at += width
   }
 
   text
+}
+
+// The table at the top of this file, for claims.
+pub spec fn spelled(character: Char) -> [u8] { spelled_point(Int(character)) }
+
+pub spec fn spelled_text(text: [u8]) -> [u8] {
+  utf8_chars(text).flat_map(point => spelled_point(point))
+}
+
+spec fn spelled_point(point: Int) -> [u8] {
+  opaque
+
+  claim 1 <= result.size <= 4
+
+  far = point - 0x10000
+  match point {
+    0..=0x7F => [u8(point)]
+    0x2FF0..=0x2FFF => [u8(0x80 + point - 0x2FF0)]
+    0x31EF => [0x90]
+    0x10000..=0x10FFFF => [
+      u8(0xB0 + far / 262_144),
+      low_six(far / 4096),
+      low_six(far / 64),
+      low_six(far),
+    ]
+    else => [u8(0xA0 + (point / 4096).floor_mod(16)), low_six(point / 64), low_six(point)]
+  }
+}
+
+spec fn low_six(bits: Int) -> u8 { u8(0xC0 + bits.floor_mod(64)) }
+
+// What some bytes start with. The lemmas below tie this to `spelled`.
+pub spec fn reading(bytes: [u8]) -> Reading {
+  opaque
+
+  claim if result is :character(_, width) { width <= bytes.size }
+  claim if result is :cut_off { bytes.size < 4 } else { bytes.size > 0 }
+
+  if bytes.size == 0 { return :cut_off }
+  lead = Int(bytes[0])
+  width: Width = match lead {
+    0..=0x90 => 1
+    0xA0..=0xAF => 3
+    0xB0..=0xB3 => 4
+    else => return :damaged
+  }
+
+  if any at in 1..min(width, bytes.size) { bytes[at] < 0xC0 } { return :damaged }
+  if bytes.size < width { return :cut_off }
+  point = match lead {
+    0..=0x7F => lead
+    0x80..=0x8F => 0x2FF0 + lead - 0x80
+    0x90 => 0x31EF
+    0xA0..=0xAF => (lead - 0xA0) * 4096 + (bytes[1] - 0xC0) * 64 + (bytes[2] - 0xC0)
+    else => 0x10000
+      + (lead - 0xB0) * 262_144
+      + (bytes[1] - 0xC0) * 4096
+      + (bytes[2] - 0xC0) * 64
+      + (bytes[3] - 0xC0)
+  }
+
+  if width == 3 and point is 0..=0x7F | 0x2FF0..=0x2FFF | 0x31EF { return :damaged }
+  if Char.of(u32(point)) is some(character) { :character(character, width) } else { :damaged }
 }
 
 fn spelling(character: Char) -> List<u8> {
@@ -128,4 +200,28 @@ pub proof fn reads_back(character: Char, rest: [u8]) {
 // No other bytes read as that character.
 pub proof fn has_one_spelling(bytes: [u8]) {
   claim if read_first(bytes) is :character(found, width) { bytes[..width] == spelling(found) }
+}
+
+pub proof fn reads_its_spelling(character: Char, rest: [u8]) {
+  claim reading(spelled(character) + rest) is :character(found, width)
+    and found == character
+    and width == spelled(character).size
+
+  unfold spelled_point(Int(character))
+  unfold reading(spelled(character) + rest)
+}
+
+pub proof fn reads_only_its_spelling(bytes: [u8]) {
+  claim if reading(bytes) is :character(found, width) { bytes[..width] == spelled(found) }
+
+  unfold reading(bytes)
+  if reading(bytes) is :character(found, _) { unfold spelled_point(Int(found)) }
+}
+
+// Only a character that's cut off can read differently once more bytes arrive.
+pub proof fn reading_is_final(bytes: [u8], more: [u8]) {
+  claim reading(bytes) is :cut_off or reading(bytes + more) == reading(bytes)
+
+  unfold reading(bytes)
+  unfold reading(bytes + more)
 }
