@@ -3,7 +3,7 @@
 
 must only panic explicitly
 
-import ./encoding
+import ./encoding { reading }
 
 pub type Arity = Int where 1 <= it <= 3
 
@@ -54,7 +54,31 @@ spec fn is_publishers_own(point: Int) -> Bool { point is 0xE000..=0xF8FF | 0x100
 // of open places is enough to find the end, at any depth and without a stack.
 pub type Progress { pub readonly missing_parts: Size, follows_part: Bool }
 
-pub fn Progress.new() -> Progress { Progress { missing_parts: 1, follows_part: false } }
+pub fn Progress.new() -> Progress {
+  claim result.tally() == Tally {}
+
+  Progress { missing_parts: 1, follows_part: false }
+}
+
+// A Progress as claims see it, with no limit on its count.
+pub spec data Tally { missing_parts: Int = 1, follows_part: Bool = false }
+
+pub spec fn Progress.tally(self) -> Tally {
+  Tally { missing_parts: @missing_parts, follows_part: @follows_part }
+}
+
+// The tally after one more character, or none if that doesn't belong to the description.
+pub spec fn Tally.after(self, next: Role) -> Tally? {
+  match next {
+    :part if @missing_parts > 0 => Tally { missing_parts: @missing_parts - 1, follows_part: true }
+    :operator(arity) if @missing_parts > 0 => Tally {
+      missing_parts: @missing_parts - 1 + arity,
+      follows_part: false,
+    }
+    :selector if @follows_part => self
+    else => none
+  }
+}
 
 // Returns false if the character doesn't belong to the description.
 inline fn Progress.accept(edit self, next: Role) -> Bool {
@@ -62,6 +86,9 @@ inline fn Progress.accept(edit self, next: Role) -> Bool {
   claim if next is :other { not result }
   claim if next is :part | :operator(_) { result == (old @missing_parts > 0) }
   claim if next is :selector { result == old @follows_part }
+
+  // A character that's refused changes nothing.
+  claim if result { (old self).tally().after(next) == @tally() } else { self == old self }
 
   match next {
     :part if @missing_parts > 0 => {
@@ -82,12 +109,52 @@ inline fn Progress.accept(edit self, next: Role) -> Bool {
 // The bytes that belong to a description. If it hasn't ended, later input may add to them.
 pub data Extent { size: Size, has_ended: Bool }
 
+// How many bytes a description takes, its tally there, and whether it stopped for lack of input.
+pub spec data Reach { size: Int, tally: Tally, is_cut_off: Bool }
+
+pub spec fn reach(bytes: [u8], tally: Tally) -> Reach {
+  decreases bytes.size
+  claim 0 <= result.size <= bytes.size
+  claim if result.is_cut_off { bytes.size - result.size < 4 }
+
+  if reading(bytes) is :character(character, width) and tally.after(role(character)) is some(next) {
+    rest = reach(bytes[width..], next)
+    Reach { ..rest, size: width + rest.size }
+  } else {
+    Reach { size: 0, tally, is_cut_off: reading(bytes) is :cut_off }
+  }
+}
+
+// A description ends in the same place, with the same tally, wherever its bytes are cut in two.
+pub proof fn reach_ignores_cuts(bytes: [u8], more: [u8], tally: Tally) {
+  spec first = reach(bytes, tally)
+  spec second = reach(bytes[first.size..] + more, first.tally)
+
+  decreases bytes.size
+
+  claim reach(bytes + more, tally) == Reach { ..second, size: first.size + second.size }
+  claim first.is_cut_off or reach(bytes + more, tally) == first
+
+  encoding.reading_is_final(bytes, more)
+  if reading(bytes) is :character(character, width) and tally.after(role(character)) is some(next) {
+    prove (bytes + more)[width..] == bytes[width..] + more
+    reach_ignores_cuts(bytes[width..], more, next)
+  }
+}
+
 // Reads as much of a description as the bytes hold. `is_last` says that no input follows them.
 pub inline fn Progress.scan(edit self, bytes: [u8], is_last: Bool) -> Extent {
+  spec whole = reach(bytes, (old self).tally())
   claim result.size <= bytes.size
+  claim result.size == whole.size and @tally() == whole.tally
+  claim result.has_ended == (is_last or not whole.is_cut_off)
 
   var size: Size = 0
   loop {
+    spec rest = reach(bytes[size..], @tally())
+
+    invariant whole == Reach { ..rest, size: size + rest.size }
+
     match encoding.read_first(bytes[size..]) {
       :character(character, width) => {
         if not @accept(role(character)) { break }
@@ -101,7 +168,13 @@ pub inline fn Progress.scan(edit self, bytes: [u8], is_last: Bool) -> Extent {
   Extent { size, has_ended: true }
 }
 
+pub spec fn starts_with_operator(bytes: [u8]) -> Bool {
+  reading(bytes) is :character(first, _) and role(first) is :operator(_)
+}
+
 pub fn starts_here(bytes: [u8]) -> Bool {
+  claim result == starts_with_operator(bytes)
+
   bytes.first() is some(byte) and encoding.first_operator <= byte <= encoding.subtraction
 }
 
