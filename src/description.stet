@@ -110,6 +110,7 @@ inline fn Progress.accept(edit self, next: Role) -> Bool {
 pub data Extent { size: Size, has_ended: Bool }
 
 // How many bytes a description takes, its tally there, and whether it stopped for lack of input.
+// shape.stet proves that this is where its tree of operators and parts ends.
 pub spec data Reach { size: Int, tally: Tally, is_cut_off: Bool }
 
 pub spec fn reach(bytes: [u8], tally: Tally) -> Reach {
@@ -172,6 +173,10 @@ pub spec fn starts_with_operator(bytes: [u8]) -> Bool {
   reading(bytes) is :character(first, _) and role(first) is :operator(_)
 }
 
+pub spec fn is_selector_next(bytes: [u8]) -> Bool {
+  reading(bytes) is :character(first, _) and role(first) is :selector
+}
+
 pub fn starts_here(bytes: [u8]) -> Bool {
   claim result == starts_with_operator(bytes)
 
@@ -179,7 +184,14 @@ pub fn starts_here(bytes: [u8]) -> Bool {
 }
 
 // Whether the bytes are one finished description, and nothing else.
+pub spec fn is_finished(bytes: [u8]) -> Bool {
+  all = reach(bytes, Tally {})
+  starts_with_operator(bytes) and all.size == bytes.size and all.tally.missing_parts == 0
+}
+
 pub fn is_whole(bytes: [u8]) -> Bool {
+  claim result == is_finished(bytes)
+
   var progress = Progress()
   extent = progress.scan(bytes, is_last: true)
   starts_here(bytes) and extent.size == bytes.size and progress.missing_parts == 0
