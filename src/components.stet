@@ -1,9 +1,12 @@
 // The known components, such as 林, which is ⿰木木. A description's standard form has each of them
 // written out, down to parts that have no definition. Nothing is ever rearranged.
 
-import ./description
+part proofs/components
+
+import ./description { is_finished, is_selector_next }
 import ./dictionary { max_form_bytes }
-import ./encoding
+import ./encoding { reading }
+import ./shape { Shape, is_valid, shape_of, spelled_all, written, written_all }
 
 pub type Mistake =
   | not_a_definition
@@ -31,10 +34,73 @@ data Span { start: u32 = 0, end: u32 = 0 }
 
 // `spans` is indexed by code point, and ends at the highest component.
 pub type Components { spans: List<Span>, forms: List<u8> }
+  // Only a part can be a component, and its form is a finished description that fits an entry.
+  claim every span in @spans {
+    span.start <= span.end <= @forms.size
+      and span.end - span.start <= max_form_bytes
+      and (span.start == span.end or is_finished(@forms[span.start..span.end]))
+  }
+  claim every character: Char {
+    if @spans.get(Int(character)) is some(span) and span.start != span.end {
+      description.role(character) is :part
+    }
+  }
 
-pub fn Components.new() -> Components { Components { spans: [], forms: [] } }
+pub fn Components.new() -> Components {
+  claim every character: Char { result.known_form(character) is none }
+
+  Components { spans: [], forms: [] }
+}
+
+pub spec fn Components.known_form(self, character: Char) -> [u8]? {
+  opaque
+
+  claim if result is some(form) { is_finished(form) and form.size <= max_form_bytes }
+  claim result is none or description.role(character) is :part
+
+  span = @spans.get(Int(character)) else return none
+  if span.start == span.end { none } else { @forms[span.start..span.end] }
+}
+
+// The standard form of a description, as bytes.
+pub spec fn Components.expanded(self, typed: [u8]) -> [u8] {
+  decreases typed.size
+
+  :character(first, width) = reading(typed) else return typed
+  rest = typed[width..]
+  if @known_form(first) is some(form) and not is_selector_next(rest) {
+    form + @expanded(rest)
+  } else {
+    typed[..width] + @expanded(rest)
+  }
+}
+
+// The same as a tree: the expanded parts, in the arrangement that was typed.
+pub spec fn Components.standard(self, tree: Shape) -> Shape {
+  match tree {
+    :part(character, selectors) => if selectors.size == 0 and @known_form(character) is some(form) {
+      shape_of(form)
+    } else {
+      tree
+    }
+    :layout(operator, parts) => :layout(operator, parts.map(each => @standard(each)))
+  }
+}
+
+// Two descriptions expand to the same bytes exactly when their expanded parts and arrangement are
+// identical.
+pub proof fn same_bytes_are_same_shape(known: Components, a: [u8], b: [u8]) {
+  require is_finished(a), is_finished(b)
+  claim (known.expanded(a) == known.expanded(b))
+    == (known.standard(shape_of(a)) == known.standard(shape_of(b)))
+
+  expands_to_its_standard(known, a)
+  expands_to_its_standard(known, b)
+}
 
 inline fn Components.form_of(self, character: Char) -> [u8]? {
+  claim result == @known_form(character)
+
   span = try @spans.get(Int(character))
   if span.start == span.end { none } else { @forms[span.start..span.end] }
 }
@@ -43,10 +109,16 @@ inline fn Components.form_of(self, character: Char) -> [u8]? {
 // the dictionary.
 pub fn Components.expand(self, typed: [u8], edit form: List<u8>) -> Bool {
   claim result == (form.size <= max_form_bytes)
+  claim result == (@expanded(typed).size <= max_form_bytes)
+  claim if result { form == @expanded(typed) }
+  claim form.size <= typed.size + 2 * max_form_bytes
 
   form.clear()
   var at: Size = 0, copied: Size = 0
   while at < typed.size and form.size <= max_form_bytes {
+    invariant copied <= at <= typed.size and form.size <= copied + 2 * max_form_bytes
+    invariant form + typed[copied..at] + @expanded(typed[at..]) == @expanded(typed)
+
     (character, width) = first_character(typed[at..])
     if @form_of(character) is some(parts) and not starts_with_selector(typed[at + width..]) {
       form.extend(typed[copied..at])
@@ -68,10 +140,13 @@ inline fn first_character(typed: [u8]) -> (Char, encoding.Width) {
 
 // A component that has a selector after it is a variant, which its definition doesn't describe.
 inline fn starts_with_selector(bytes: [u8]) -> Bool {
+  claim result == is_selector_next(bytes)
+
   encoding.read_first(bytes) is :character(next, _) and description.role(next) is :selector
 }
 
-data Definition { line: Int, typed: List<u8> }
+type Definition { line: Int, typed: List<u8> }
+  claim is_finished(@typed)
 
 // Reads a table that has a line such as "林 ⿰木木" for each component, in any order.
 pub fn parse(text: Str) -> Components {
@@ -87,6 +162,7 @@ pub fn parse(text: Str) -> Components {
       fail BadLine { line, mistake: :lookalikes(other, component) }
     }
 
+    proof expands_to_its_standard(components, typed)
     components.add(component, form)
   }
 
@@ -94,6 +170,13 @@ pub fn parse(text: Str) -> Components {
 }
 
 fn Components.add(edit self, component: Char, form: [u8]) {
+  proved require description.role(component) is :part
+  proved require is_finished(form) and form.size <= max_form_bytes
+  claim @known_form(component) == form
+  claim every other: Char {
+    other == component or @known_form(other) == (old self).known_form(other)
+  }
+
   start = u32(@forms.size)
   @forms.extend(form)
   @spans.grow_to(Int(component) + 1, Span {})
@@ -101,6 +184,10 @@ fn Components.add(edit self, component: Char, form: [u8]) {
 }
 
 fn read_definitions(text: Str) -> Map<Char, Definition> {
+  claim if succeeds {
+    every component, _ in result { description.role(component) is :part }
+  }
+
   var definitions = Map<Char, Definition>()
   for index, row in text.trim_prefix("\u{FEFF}").lines() {
     line = index + 1
@@ -118,6 +205,10 @@ fn read_definitions(text: Str) -> Map<Char, Definition> {
 
 // One character can't be defined as another, since that would replace a variant by a lookalike.
 fn read_definition(content: Str) -> (Char, List<u8>)? {
+  claim if result is some((component, typed)) {
+    description.role(component) is :part and is_finished(typed)
+  }
+
   [name, body] = content.words().list() else return none
   [component] = name.char_list() else return none
   typed = encoding.encode(body)
