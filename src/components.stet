@@ -149,10 +149,45 @@ type Definition { line: Int, typed: List<u8> }
   claim is_finished(@typed)
 
 // Reads a table that has a line such as "林 ⿰木木" for each component, in any order.
-pub fn parse(text: Str) -> Components {
-  definitions = read_definitions(text)
+pub fn parse(text: Str) -> Components { expand_all(read_definitions(text)) }
+
+fn expand_all(definitions: Map<Char, Definition>) -> Components {
+  proved require every component, _ in definitions { description.role(component) is :part }
+
+  // Just the defined characters have forms, and each is its definition expanded all the way down.
+  claim if succeeds {
+    every character: Char {
+      (result.known_form(character) is not none) == definitions.has(character)
+    }
+  }
+
+  claim if succeeds {
+    every component, definition in definitions {
+      result.known_form(component) == result.expanded(definition.typed)
+    }
+  }
+
+  // No two characters are merged by the table.
+  claim if succeeds {
+    every a: Char {
+      every b: Char {
+        a == b or result.known_form(a) is none or result.known_form(a) != result.known_form(b)
+      }
+    }
+  }
+
   var components = Components(), owners = Map<List<u8>, Char>(), form = List<u8>()
-  for component in parts_first(definitions) {
+  order = parts_first(definitions).keys()
+  for done, component in order {
+    invariant every each: Char {
+      (components.known_form(each) is not none) == order[..done].has(each)
+    }
+
+    invariant every each in order[..done] { is_settled(components, definitions, each) }
+    invariant every each: Char {
+      if components.known_form(each) is some(own) { owners.get(own) == each }
+    }
+
     Definition { line, typed } = definitions[component]
     if not components.expand(typed, edit form) {
       fail BadLine { line, mistake: :too_long(component) }
@@ -163,7 +198,13 @@ pub fn parse(text: Str) -> Components {
     }
 
     proof expands_to_its_standard(components, typed)
+    spec earlier = components
+    prove earlier.known_form(component) is none
+    prove has_its_parts(earlier, definitions, typed)
     components.add(component, form)
+    prove every each in order[..done + 1] { is_settled(components, definitions, each) } by {
+      ignores_other_components(earlier, components, definitions[each].typed)
+    }
   }
 
   components
@@ -218,10 +259,24 @@ fn read_definition(content: Str) -> (Char, List<u8>)? {
 
 // Orders the components so that each comes after those that it's made of.
 fn parts_first(definitions: Map<Char, Definition>) -> Set<Char> {
+  claim if succeeds {
+    every each: Char { result.has(each) == definitions.has(each) }
+  }
+
+  claim if succeeds { has_parts_first(result.keys(), definitions) }
+
   var ordered = Set<Char>(), begun = Set<Char>(), path = List<Char>()
   for root, _ in definitions {
+    invariant has_parts_first(ordered.keys(), definitions) and path.is_empty()
+    invariant every each, _ in definitions { _rest.has(each) or ordered.has(each) }
+
+    spec earlier = ordered
     path.push(root)
     while path.last() is some(component) {
+      invariant has_parts_first(ordered.keys(), definitions)
+      invariant every each in earlier { ordered.has(each) }
+      invariant ordered.has(root) or path.first() == root
+
       begun.add(component)
       Definition { line, typed } = definitions[component]
       if find_part(typed, part => definitions.has(part) and not ordered.has(part)) is some(next) {
@@ -239,8 +294,17 @@ fn parts_first(definitions: Map<Char, Definition>) -> Set<Char> {
 
 // Passes over variants, as `expand` does.
 fn find_part(typed: [u8], is_wanted: fn(Char) -> Bool) -> Char? {
+  claim if result is none {
+    every part in bare_characters(typed) { not is_wanted(part) }
+  }
+
   var at: Size = 0
   while at < typed.size {
+    invariant at <= typed.size
+    invariant every part in bare_characters(typed) {
+      not is_wanted(part) or bare_characters(typed[at..]).has(part)
+    }
+
     (character, width) = first_character(typed[at..])
     at += width
     if is_wanted(character) and not starts_with_selector(typed[at..]) { return character }

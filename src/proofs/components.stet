@@ -62,3 +62,42 @@ proof fn expands_shapes(known: Components, trees: [Shape], rest: [u8]) {
     shape.starts_with_its_root(trees[0], written_all(trees[1..]) + rest)
   }
 }
+
+// The characters that have no selector after them, which are the ones that `expanded` looks up.
+spec fn bare_characters(typed: [u8]) -> [Char] {
+  decreases typed.size
+
+  :character(first, width) = reading(typed) else return []
+  rest = bare_characters(typed[width..])
+  if is_selector_next(typed[width..]) { rest } else { [first] + rest }
+}
+
+spec fn has_parts_first(order: [Char], definitions: Map<Char, Definition>) -> Bool {
+  every at, component in order {
+    definitions.get(component) is some(definition)
+      and every part in bare_characters(definition.typed) {
+        if definitions.has(part) { order[..at].has(part) }
+      }
+  }
+}
+
+spec fn has_its_parts(known: Components, definitions: Map<Char, Definition>, typed: [u8]) -> Bool {
+  every part in bare_characters(typed) {
+    if definitions.has(part) { known.known_form(part) is not none }
+  }
+}
+
+// A component's form is right, and no component that's added later can change that.
+spec fn is_settled(known: Components, definitions: Map<Char, Definition>, component: Char) -> Bool {
+  definitions.get(component) is some(definition)
+    and has_its_parts(known, definitions, definition.typed)
+    and known.known_form(component) == known.expanded(definition.typed)
+}
+
+proof fn ignores_other_components(a: Components, b: Components, typed: [u8]) {
+  require every part in bare_characters(typed) { a.known_form(part) == b.known_form(part) }
+  decreases typed.size
+  claim a.expanded(typed) == b.expanded(typed)
+
+  if reading(typed) is :character(_, width) { ignores_other_components(a, b, typed[width..]) }
+}
