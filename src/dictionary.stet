@@ -21,6 +21,44 @@ data Entry { uses: Int, first_line: Int, first_typed: List<u8> }
 // A form's code comes from its position in `entries`.
 pub type Dictionary { capacity: Capacity, entries: Map<List<u8>, Entry> }
   claim @entries.size <= @capacity
+  claim every form, entry in @entries {
+    form.size <= max_form_bytes and entry.first_typed.size <= max_form_bytes
+  }
+
+// The list of characters to be drawn, as claims see it. A row's code comes from its position.
+pub spec data Listing { capacity: Capacity, rows: List<Row> = [] }
+
+pub spec data Row { form: List<u8>, uses: Int, first_line: Int, first_typed: List<u8> }
+
+pub spec fn Dictionary.listing(self) -> Listing {
+  rows = @entries.entry_list().map(entry => Row {
+    form: entry.key,
+    uses: entry.value.uses,
+    first_line: entry.value.first_line,
+    first_typed: entry.value.first_typed,
+  })
+
+  Listing { capacity: @capacity, rows }
+}
+
+pub spec fn Listing.position(self, form: [u8]) -> Int? { @rows.find_where(row => row.form == form) }
+
+pub spec fn Listing.code_for(self, form: [u8]) -> Char? {
+  position = @position(form) else return none
+  if position < max_codes { Char.of(u32(first_code + position)) } else { none }
+}
+
+// A known form's uses go up by one, a new form gets a row if there's room, and nothing else
+// changes.
+pub spec fn Listing.with_use(self, form: [u8], typed: [u8], line: Int) -> Listing {
+  if @position(form) is some(at) {
+    Listing { ..self, rows: @rows.with_item_at(at, Row { ..@rows[at], uses: @rows[at].uses + 1 }) }
+  } else if @rows.size < @capacity {
+    Listing { ..self, rows: @rows + [Row { form, uses: 1, first_line: line, first_typed: typed }] }
+  } else {
+    self
+  }
+}
 
 pub fn Dictionary.new(capacity: Capacity) -> Dictionary {
   claim result.capacity == capacity and result.entries.is_empty()
@@ -30,6 +68,9 @@ pub fn Dictionary.new(capacity: Capacity) -> Dictionary {
 
 // Counts a use of a form and returns its code, or none if the form is new and there's no room.
 pub fn Dictionary.resolve(edit self, form: [u8], typed: [u8], line: Int) -> Char? {
+  proved require form.size <= max_form_bytes and typed.size <= max_form_bytes
+  claim @listing() == (old self).listing().with_use(form, typed, line)
+  claim result == @listing().code_for(form)
   claim (result is none) == (not (old @entries).has(form) and old @entries.size == @capacity)
 
   // The code is that of the one entry whose form has exactly these bytes.
