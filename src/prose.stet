@@ -1,17 +1,41 @@
 // Passes over ordinary text 64 bytes at a time. That's nearly all of a book.
 
+part proofs/prose
+
 import masks
+import ./description
+import ./dictionary
 import ./encoding { first_long_lead, first_operator, first_short_lead, first_tail, last_long_lead }
 
 const block_size = 64
 
 pub data Run { size: Size, newlines: Int }
 
+// Whether the bytes are whole characters, none of which is an operator or a code.
+pub spec fn is_prose(bytes: [u8]) -> Bool {
+  decreases bytes.size
+
+  :character(first, width) = encoding.reading(bytes) else return bytes.size == 0
+  is_ordinary(first) and is_prose(bytes[width..])
+}
+
+pub spec fn is_ordinary(character: Char) -> Bool {
+  description.role(character) is not :operator(_) and not dictionary.is_code(character)
+}
+
+pub spec fn newlines_in(bytes: [u8]) -> Int { bytes.count(byte => byte == '\n') }
+
 // Measures a run of whole characters that has no operator, code or damage in it. It may stop
 // early, at a rare character or near the end, and the caller then reads one character by itself.
 pub simd fn leading_run(bytes: [u8]) -> Run {
+  claim result.size <= bytes.size and is_prose(bytes[..result.size])
+  claim result.newlines == newlines_in(bytes[..result.size])
+
   var size: Size = 0, newlines = 0
   while bytes.size - size > block_size {
+    invariant size <= bytes.size and is_prose(bytes[..size])
+    invariant newlines == newlines_in(bytes[..size])
+
     block = bytes[size..size + block_size + 1]
     tails = masks.bitmask_x64(k => block[k] >= first_tail)
     leads = masks.bitmask_x64(k => block[k] >= first_short_lead) & ~tails
@@ -22,7 +46,18 @@ pub simd fn leading_run(bytes: [u8]) -> Run {
     // Go to the last boundary between characters that isn't past the first stop.
     up_to_stop = stops ^ (stops -% 1)
     passed = (~due_tails & up_to_stop).bit_width() - 1
-    newlines += (masks.bitmask_x64(k => block[k] == '\n') & ((u64(1) << passed) - 1)).count_ones()
+    line_ends = masks.bitmask_x64(k => block[k] == '\n')
+    proof {
+      shifts_mark_due_tails(leads, long_leads, due_tails)
+      stops_at_a_boundary(due_tails, stops, passed)
+      prove every k in 0..64 { has_bit(due_tails, k) == is_tail_due(block, k) }
+      prove every k in 0..passed { is_passable(block, k) }
+      passable_is_prose(block, 0, passed)
+      prose_joins(bytes[..size], block[..passed])
+      counts_newlines(block, line_ends, passed)
+    }
+
+    newlines += (line_ends & ((u64(1) << passed) - 1)).count_ones()
     size += passed
     if stops != 0 { break }
   }

@@ -1,6 +1,3 @@
-import ./description
-import ./dictionary
-
 const sentence = "公諱德明，字𠀀“遠”。1893\n"
 
 // The plain version, which reads a character at a time and never stops early.
