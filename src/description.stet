@@ -197,6 +197,31 @@ pub fn is_whole(bytes: [u8]) -> Bool {
   starts_here(bytes) and extent.size == bytes.size and progress.missing_parts == 0
 }
 
+// What a scan takes, if it lacks no part, is a finished description by itself.
+pub proof fn scanned_is_finished(bytes: [u8]) {
+  spec found = reach(bytes, Tally {})
+  claim if starts_with_operator(bytes) and found.tally.missing_parts == 0 {
+    is_finished(bytes[..found.size])
+  }
+
+  reach_needs_no_more(bytes, Tally {})
+  encoding.reading_is_final(bytes[..found.size], bytes[found.size..])
+}
+
+proof fn reach_needs_no_more(bytes: [u8], tally: Tally) {
+  spec found = reach(bytes, tally)
+
+  decreases bytes.size
+
+  claim reach(bytes[..found.size], tally) == Reach { ..found, is_cut_off: true }
+
+  if reading(bytes) is :character(character, width) and tally.after(role(character)) is some(next) {
+    encoding.reads_only_its_spelling(bytes)
+    encoding.reads_its_spelling(character, bytes[width..found.size])
+    reach_needs_no_more(bytes[width..], next)
+  }
+}
+
 pub data Need { operator: Char, parts: Arity }
 
 // Says how many parts each operator of an unfinished description still needs, in the order that a

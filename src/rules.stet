@@ -1,0 +1,227 @@
+// What converting a whole book gives, with no thought for speed or streaming. Nothing here is
+// built. The lemmas at the end prove NOTES.md's rules of it.
+
+part proofs/rules
+
+import ./components { Components }
+import ./description { Tally, is_finished, reach, starts_with_operator }
+import ./dictionary { Capacity, Listing, Row, first_code, max_form_bytes }
+import ./encoding { reading, spelled }
+import ./prose { newlines_in }
+import ./shape { shape_of }
+
+// A book is a series of passages: descriptions, other characters, and bytes that are neither.
+pub spec data Passage { typed: List<u8>, kind: Kind, spot: Spot }
+
+pub spec type Kind = description(missing_parts: Int) | character(Char) | damage
+
+// Where a passage starts.
+pub spec data Spot { line: Int = 1, offset: Int = 0 }
+
+pub spec fn Spot.past(self, bytes: [u8]) -> Spot {
+  Spot { line: @line + newlines_in(bytes), offset: @offset + bytes.size }
+}
+
+pub spec fn first_passage(book: [u8], spot: Spot) -> Passage {
+  require book.size > 0
+  claim 0 < result.typed.size <= book.size and result.typed == book[..result.typed.size]
+
+  if starts_with_operator(book) {
+    found = reach(book, Tally {})
+    Passage { typed: book[..found.size], kind: :description(found.tally.missing_parts), spot }
+  } else if reading(book) is :character(character, width) {
+    Passage { typed: book[..width], kind: :character(character), spot }
+  } else {
+    Passage { typed: book[..1], kind: :damage, spot }
+  }
+}
+
+pub spec fn passages(book: [u8], spot: Spot) -> [Passage] {
+  decreases book.size
+
+  if book.size == 0 { return [] }
+  first = first_passage(book, spot)
+  [first] + passages(book[first.typed.size..], spot.past(first.typed))
+}
+
+// A report, which has a description's bytes in place of its text.
+pub spec data Note { spot: Spot, trouble: Trouble }
+
+pub spec type Trouble =
+  | unfinished(typed: List<u8>)
+  | dictionary_full(typed: List<u8>)
+  | too_long(missing_parts: Int)
+  | damaged
+
+// All that the earlier passages leave to the later ones.
+pub spec data Context { listing: Listing, spot: Spot = Spot {}, damage_end: Int? = none }
+
+// The form that a passage asks a code for, if it's a finished description that fits an entry.
+pub spec fn Passage.form(self, known: Components) -> [u8]? {
+  form = known.expanded(@typed)
+  if @kind is :description(0) and form.size <= max_form_bytes { form } else { none }
+}
+
+pub spec fn Passage.code(self, known: Components, listing: Listing) -> Char? {
+  if @form(known) is some(form) { listing.code_for(form) } else { none }
+}
+
+pub spec fn Passage.output(self, known: Components, listing: Listing) -> [u8] {
+  if @code(known, listing) is some(code) { spelled(code) } else { @typed }
+}
+
+pub spec fn Passage.is_code(self) -> Bool {
+  @kind is :character(character) and '\u{F0000}' <= character <= '\u{FFFFD}'
+}
+
+// Why a description has no code.
+pub spec fn Passage.refusal(self, known: Components) -> Trouble {
+  match @kind {
+    :description(missing) if missing > 0 and @typed.size <= max_form_bytes => :unfinished(@typed)
+    :description(missing) if @form(known) is none => :too_long(missing)
+    else => :dictionary_full(@typed)
+  }
+}
+
+pub spec fn Context.after(self, known: Components, passage: Passage) -> Context {
+  spot = @spot.past(passage.typed)
+  listing = match passage.form(known) {
+    some(form) => @listing.with_use(form, passage.typed, passage.spot.line)
+    none => @listing
+  }
+
+  Context {
+    listing,
+    spot,
+    damage_end: if passage.kind is :damage { spot.offset } else { @damage_end },
+  }
+}
+
+pub spec fn Context.notes_on(self, known: Components, passage: Passage) -> [Note] {
+  match passage.kind {
+    :description(_) if passage.code(known, @after(known, passage).listing) is none => [
+      Note { spot: passage.spot, trouble: passage.refusal(known) },
+    ]
+    :damage if @damage_end != @spot.offset => [Note { spot: passage.spot, trouble: :damaged }]
+    else => []
+  }
+}
+
+// A book that holds a code is refused, and then the other fields don't matter.
+pub spec data Outcome {
+  listing: Listing,
+  book: List<u8> = [],
+  notes: List<Note> = [],
+  holds_code: Bool = false,
+}
+
+pub spec fn Outcome.following(self, book: [u8], notes: [Note]) -> Outcome {
+  Outcome { ..self, book: book + @book, notes: notes + @notes }
+}
+
+pub spec fn converted_from(known: Components, context: Context, book: [u8]) -> Outcome {
+  decreases book.size
+
+  if book.size == 0 { return Outcome { listing: context.listing } }
+  first = first_passage(book, context.spot)
+  next = context.after(known, first)
+  rest = converted_from(known, next, book[first.typed.size..])
+  all = rest.following(first.output(known, next.listing), context.notes_on(known, first))
+  Outcome { ..all, holds_code: first.is_code() or rest.holds_code }
+}
+
+pub spec fn converted(known: Components, capacity: Capacity, book: [u8]) -> Outcome {
+  converted_from(known, Context { listing: Listing { capacity } }, book)
+}
+
+// The passages are the whole book, in order, and each one's spot is where it stands in the book.
+pub proof fn passages_are_the_book(book: [u8]) {
+  spec all = passages(book, Spot {})
+  claim all.flat_map(passage => passage.typed) == book
+  claim every passage in all {
+    0 <= passage.spot.offset <= book.size
+      and passage.spot.line == 1 + newlines_in(book[..passage.spot.offset])
+  }
+
+  claim every at, passage in all {
+    passage.spot.offset == all[..at].sum(earlier => earlier.typed.size)
+  }
+
+  passages_cover(book, Spot {})
+}
+
+// Rules 1 and 2: a description that has a code shares it with just those finished descriptions
+// whose expanded parts and arrangement are identical.
+pub proof fn one_form_has_one_code(
+  known: Components,
+  capacity: Capacity,
+  book: [u8],
+  a: Passage,
+  b: Passage,
+) {
+  spec listing = converted(known, capacity, book).listing
+
+  require passages(book, Spot {}).has(a), passages(book, Spot {}).has(b)
+  require a.code(known, listing) is not none
+
+  claim (a.code(known, listing) == b.code(known, listing))
+    == (b.kind is :description(0)
+      and known.standard(shape_of(a.typed)) == known.standard(shape_of(b.typed)))
+
+  passages_are_finished(book, Spot {})
+  if b.kind is :description(0) {
+    components.same_bytes_are_same_shape(known, a.typed, b.typed)
+  }
+}
+
+// Rules 3 and 4: a passage comes out as it went in, unless it's a finished description whose form
+// is on the final list. Then it comes out as that row's code, wherever in the book it is.
+pub proof fn only_listed_forms_are_replaced(known: Components, capacity: Capacity, book: [u8]) {
+  spec outcome = converted(known, capacity, book)
+  claim outcome.book
+    == passages(book, Spot {}).flat_map(passage => passage.output(known, outcome.listing))
+  claim outcome.holds_code == passages(book, Spot {}).any(passage => passage.is_code())
+
+  output_follows_the_list(known, Context { listing: Listing { capacity } }, book, outcome.listing)
+}
+
+// Rule 3: each description that has no code is reported, once and in order, and no other is. One
+// that's finished and fits an entry only goes without a code if all of the codes are taken.
+pub proof fn what_is_kept_is_reported(known: Components, capacity: Capacity, book: [u8]) {
+  spec outcome = converted(known, capacity, book)
+  claim outcome.notes.filter(note => note.trouble is not :damaged)
+    == passages(book, Spot {})
+      .filter(
+        passage => passage.kind is :description(_) and passage.code(known, outcome.listing) is none
+      )
+      .map(passage => Note { spot: passage.spot, trouble: passage.refusal(known) })
+  claim every passage in passages(book, Spot {}) {
+    passage.form(known) is none
+      or passage.code(known, outcome.listing) is not none
+      or outcome.listing.rows.size == capacity
+  }
+
+  notes_follow_the_list(known, Context { listing: Listing { capacity } }, book, outcome.listing)
+}
+
+// Rule 5: no form is listed twice, and each row counts the descriptions that have its form, and
+// gives the line and the spelling of the first.
+pub proof fn the_list_is_exact(known: Components, capacity: Capacity, book: [u8], at: Int) {
+  spec listing = converted(known, capacity, book).listing
+
+  require 0 <= at < listing.rows.size
+
+  spec row = listing.rows[at]
+  spec users = passages(book, Spot {}).filter(passage => passage.form(known) == row.form)
+  claim listing.code_for(row.form) is some(code) and Int(code) == first_code + at
+  claim users.size > 0
+    and row == Row {
+      ..row,
+      uses: users.size,
+      first_line: users[0].spot.line,
+      first_typed: users[0].typed,
+    }
+
+  no_form_is_repeated(known, Context { listing: Listing { capacity } }, book)
+  rows_count_their_users(known, Context { listing: Listing { capacity } }, book, row.form)
+}
