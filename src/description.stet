@@ -208,6 +208,28 @@ pub proof fn scanned_is_finished(bytes: [u8]) {
   encoding.reading_is_final(bytes[..found.size], bytes[found.size..])
 }
 
+// So neither a component nor a code is longer than a description that stands for it.
+pub proof fn finished_has_four_bytes(bytes: [u8]) {
+  require is_finished(bytes)
+  claim bytes.size >= 4
+
+  part_has_three_bytes(bytes, Tally {})
+  if reading(bytes) is :character(character, width)
+      and Tally {}.after(role(character)) is some(next) {
+    part_has_three_bytes(bytes[width..], next)
+  }
+}
+
+proof fn part_has_three_bytes(bytes: [u8], tally: Tally) {
+  decreases bytes.size
+  claim if reach(bytes, tally).tally.missing_parts < tally.missing_parts { bytes.size >= 3 }
+
+  unfold reading(bytes)
+  if reading(bytes) is :character(character, width) and tally.after(role(character)) is some(next) {
+    part_has_three_bytes(bytes[width..], next)
+  }
+}
+
 proof fn reach_needs_no_more(bytes: [u8], tally: Tally) {
   spec found = reach(bytes, tally)
 

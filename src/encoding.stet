@@ -225,3 +225,13 @@ pub proof fn reading_is_final(bytes: [u8], more: [u8]) {
   unfold reading(bytes)
   unfold reading(bytes + more)
 }
+
+// The byte LF is always a character by itself, so lines can be counted in bytes.
+pub proof fn newline_stands_alone(bytes: [u8]) {
+  claim match reading(bytes) {
+    :character(found, width) => bytes[..width].count(byte => byte == '\n') == Int(found == '\n')
+    :cut_off | :damaged => bytes.first() != '\n'
+  }
+
+  unfold reading(bytes)
+}

@@ -28,6 +28,7 @@ pub spec fn newlines_in(bytes: [u8]) -> Int { bytes.count(byte => byte == '\n') 
 // Measures a run of whole characters that has no operator, code or damage in it. It may stop
 // early, at a rare character or near the end, and the caller then reads one character by itself.
 pub simd fn leading_run(bytes: [u8]) -> Run {
+  claim terminates
   claim result.size <= bytes.size and is_prose(bytes[..result.size])
   claim result.newlines == newlines_in(bytes[..result.size])
 
@@ -35,6 +36,7 @@ pub simd fn leading_run(bytes: [u8]) -> Run {
   while bytes.size - size > block_size {
     invariant size <= bytes.size and is_prose(bytes[..size])
     invariant newlines == newlines_in(bytes[..size])
+    decreases bytes.size - size
 
     block = bytes[size..size + block_size + 1]
     tails = masks.bitmask_x64(k => block[k] >= first_tail)
@@ -55,6 +57,13 @@ pub simd fn leading_run(bytes: [u8]) -> Run {
       passable_is_prose(block, 0, passed)
       prose_joins(bytes[..size], block[..passed])
       counts_newlines(block, line_ends, passed)
+      prove if stops == 0 { passed > 0 } by {
+        prove is_passable(block, 1) and is_passable(block, 2) and is_passable(block, 3)
+        prove not (is_tail_due(block, 1)
+          and is_tail_due(block, 2)
+          and is_tail_due(block, 3)
+          and is_tail_due(block, 4))
+      }
     }
 
     newlines += (line_ends & ((u64(1) << passed) - 1)).count_ones()

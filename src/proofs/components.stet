@@ -101,3 +101,13 @@ proof fn ignores_other_components(a: Components, b: Components, typed: [u8]) {
 
   if reading(typed) is :character(_, width) { ignores_other_components(a, b, typed[width..]) }
 }
+
+pub proof fn never_shortens(known: Components, typed: [u8]) {
+  decreases typed.size
+  claim known.expanded(typed).size >= typed.size
+
+  if reading(typed) is :character(first, width) {
+    if known.known_form(first) is some(form) { description.finished_has_four_bytes(form) }
+    never_shortens(known, typed[width..])
+  }
+}

@@ -27,6 +27,7 @@ proof fn stops_at_a_boundary(due_tails: u64, stops: u64, passed: Int) {
   require not has_bit(due_tails, 0), passed == (~due_tails & (stops ^ (stops -% 1))).bit_width() - 1
   claim 0 <= passed < 64 and not has_bit(due_tails, passed) by bits
   claim every k in 0..64 { k >= passed or not has_bit(stops, k) } by bits
+  claim every k in 0..64 { stops != 0 or k <= passed or has_bit(due_tails, k) } by bits
 }
 
 proof fn passable_is_prose(block: [u8], start: Int, end: Int) {
