@@ -6,6 +6,7 @@ import system
 import ./components { BadLine, Components }
 import ./converter { CodeInBook, Converter, Output }
 import ./dictionary { Capacity, max_codes }
+import ./rules
 import ./transcoder { Direction, Transcoder }
 
 // Gives each rare name character that's typed as a description of its parts one code.
@@ -56,20 +57,55 @@ fn convert(options: Convert) -> Exit {
     Components()
   }
 
-  var converter = Converter(known, options.max_codes), output = Output {}, exit = Exit.clean
+  var converter = Converter(known, options.max_codes), exit = Exit.clean
 
   // The save begins first, so that a list that can't be written stops the run before any output.
   io.save_with(options.list.path(), add_to_list => {
-    each_piece(options.book, (piece, is_last) => {
-      converter.feed(piece, is_last, edit output)
-      if not output.reports.is_empty() { exit = :reported }
-      flush(edit output)
-    })
-
+    exit = print_converted(io.reader_or_stdin(options.book?.path()), edit converter)
     converter.dictionary.write_list(add_to_list)
   })
 
   exit
+}
+
+fn print_converted(take input: io.Reader, edit converter: Converter) -> Exit {
+  proved require input.position() == 0 and input.end == system.no_limit
+  claim never uses files except [files.read]
+
+  // What's printed, what's left to be listed and the exit code are those of the whole book.
+  claim every book: List<u8> {
+    whole = (old converter).outcome(Output {}, book)
+    if succeeds and io.holds(input.name, book) {
+      io.printed() == whole.book
+        and converter.dictionary.listing() == whole.listing
+        and result == if whole.notes.is_empty() { Exit.clean } else { Exit.reported }
+        and not whole.holds_code
+    }
+  }
+
+  var reader = input, output = Output {}, exit = Exit.clean
+  spec var printed: List<u8> = [], notes: List<rules.Note> = []
+  loop {
+    invariant reader.name == (old input).name and reader.end == system.no_limit
+    invariant output == Output {} and io.printed() == printed
+    invariant exit == if notes.is_empty() { Exit.clean } else { Exit.reported }
+    invariant every book: List<u8> {
+      if io.holds(reader.name, book) {
+        reader.position() <= book.size
+          and (old converter).outcome(Output {}, book)
+            == converter.outcome(output, book[reader.position()..]).following(printed, notes)
+      }
+    }
+
+    is_last = reader.fill(1) == 0
+    converter.feed(reader.buffered(), is_last, edit output)
+    if not output.reports.is_empty() { exit = :reported }
+    spec printed += output.book
+    spec notes += output.notes()
+    flush(edit output)
+    if is_last { return exit }
+    reader.skip(reader.buffered().size)
+  }
 }
 
 fn flush(edit output: Output) {
