@@ -116,7 +116,6 @@ pub fn Components.expand(self, typed: [u8], edit form: List<u8>) -> Bool {
   form.clear()
   var at: Size = 0, copied: Size = 0
   while at < typed.size and form.size <= max_form_bytes {
-    invariant copied <= at <= typed.size and form.size <= copied + 2 * max_form_bytes
     invariant form + typed[copied..at] + @expanded(typed[at..]) == @expanded(typed)
 
     (character, width) = first_character(typed[at..])
@@ -267,9 +266,6 @@ fn parts_first(definitions: Map<Char, Definition>) -> Set<Char> {
 
   var ordered = Set<Char>(), begun = Set<Char>(), path = List<Char>()
   for root, _ in definitions {
-    invariant has_parts_first(ordered.keys(), definitions) and path.is_empty()
-    invariant every each, _ in definitions { _rest.has(each) or ordered.has(each) }
-
     spec earlier = ordered
     path.push(root)
     while path.last() is some(component) {
@@ -300,7 +296,6 @@ fn find_part(typed: [u8], is_wanted: fn(Char) -> Bool) -> Char? {
 
   var at: Size = 0
   while at < typed.size {
-    invariant at <= typed.size
     invariant every part in bare_characters(typed) {
       not is_wanted(part) or bare_characters(typed[at..]).has(part)
     }

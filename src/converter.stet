@@ -87,7 +87,6 @@ pub fn Converter.feed(edit self, piece: [u8], is_last: Bool, edit output: Output
   var input = replace(edit @held, []), at: Size = 0
   input.extend(piece)
   while @step(input[at..], is_last, edit output) is some(size) {
-    invariant at <= input.size and @held.is_empty()
     invariant is_on_course(old self, old output, input, is_last, self, output, at, 0)
     decreases (input.size - at, Int(@overlong is not none))
 

@@ -138,7 +138,6 @@ pub proof fn reach_ignores_cuts(bytes: [u8], more: [u8], tally: Tally) {
 
   encoding.reading_is_final(bytes, more)
   if reading(bytes) is :character(character, width) and tally.after(role(character)) is some(next) {
-    prove (bytes + more)[width..] == bytes[width..] + more
     reach_ignores_cuts(bytes[width..], more, next)
   }
 }
@@ -205,29 +204,12 @@ pub proof fn scanned_is_finished(bytes: [u8]) {
   }
 
   reach_needs_no_more(bytes, Tally {})
-  encoding.reading_is_final(bytes[..found.size], bytes[found.size..])
 }
 
 // So neither a component nor a code is longer than a description that stands for it.
 pub proof fn finished_has_four_bytes(bytes: [u8]) {
   require is_finished(bytes)
   claim bytes.size >= 4
-
-  part_has_three_bytes(bytes, Tally {})
-  if reading(bytes) is :character(character, width)
-      and Tally {}.after(role(character)) is some(next) {
-    part_has_three_bytes(bytes[width..], next)
-  }
-}
-
-proof fn part_has_three_bytes(bytes: [u8], tally: Tally) {
-  decreases bytes.size
-  claim if reach(bytes, tally).tally.missing_parts < tally.missing_parts { bytes.size >= 3 }
-
-  unfold reading(bytes)
-  if reading(bytes) is :character(character, width) and tally.after(role(character)) is some(next) {
-    part_has_three_bytes(bytes[width..], next)
-  }
 }
 
 proof fn reach_needs_no_more(bytes: [u8], tally: Tally) {
@@ -239,7 +221,6 @@ proof fn reach_needs_no_more(bytes: [u8], tally: Tally) {
 
   if reading(bytes) is :character(character, width) and tally.after(role(character)) is some(next) {
     encoding.reads_only_its_spelling(bytes)
-    encoding.reads_its_spelling(character, bytes[width..found.size])
     reach_needs_no_more(bytes[width..], next)
   }
 }

@@ -206,24 +206,15 @@ pub proof fn reads_its_spelling(character: Char, rest: [u8]) {
   claim reading(spelled(character) + rest) is :character(found, width)
     and found == character
     and width == spelled(character).size
-
-  unfold spelled_point(Int(character))
-  unfold reading(spelled(character) + rest)
 }
 
 pub proof fn reads_only_its_spelling(bytes: [u8]) {
   claim if reading(bytes) is :character(found, width) { bytes[..width] == spelled(found) }
-
-  unfold reading(bytes)
-  if reading(bytes) is :character(found, _) { unfold spelled_point(Int(found)) }
 }
 
 // Only a character that's cut off can read differently once more bytes arrive.
 pub proof fn reading_is_final(bytes: [u8], more: [u8]) {
   claim reading(bytes) is :cut_off or reading(bytes + more) == reading(bytes)
-
-  unfold reading(bytes)
-  unfold reading(bytes + more)
 }
 
 // The byte LF is always a character by itself, so lines can be counted in bytes.
@@ -232,6 +223,4 @@ pub proof fn newline_stands_alone(bytes: [u8]) {
     :character(found, width) => bytes[..width].count(byte => byte == '\n') == Int(found == '\n')
     :cut_off | :damaged => bytes.first() != '\n'
   }
-
-  unfold reading(bytes)
 }

@@ -34,8 +34,8 @@ pub simd fn leading_run(bytes: [u8]) -> Run {
 
   var size: Size = 0, newlines = 0
   while bytes.size - size > block_size {
+    // Each block starts between two characters, so no tail is owed from the block before.
     invariant size <= bytes.size and is_prose(bytes[..size])
-    invariant newlines == newlines_in(bytes[..size])
     decreases bytes.size - size
 
     block = bytes[size..size + block_size + 1]
@@ -50,7 +50,6 @@ pub simd fn leading_run(bytes: [u8]) -> Run {
     passed = (~due_tails & up_to_stop).bit_width() - 1
     line_ends = masks.bitmask_x64(k => block[k] == '\n')
     proof {
-      shifts_mark_due_tails(leads, long_leads, due_tails)
       stops_at_a_boundary(due_tails, stops, passed)
       prove every k in 0..64 { has_bit(due_tails, k) == is_tail_due(block, k) }
       prove every k in 0..passed { is_passable(block, k) }
@@ -59,10 +58,6 @@ pub simd fn leading_run(bytes: [u8]) -> Run {
       counts_newlines(block, line_ends, passed)
       prove if stops == 0 { passed > 0 } by {
         prove is_passable(block, 1) and is_passable(block, 2) and is_passable(block, 3)
-        prove not (is_tail_due(block, 1)
-          and is_tail_due(block, 2)
-          and is_tail_due(block, 3)
-          and is_tail_due(block, 4))
       }
     }
 

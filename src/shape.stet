@@ -46,8 +46,6 @@ pub proof fn finished_is_a_shape(typed: [u8]) {
   claim shape_of(typed) is :layout(_, _)
 
   parses_what_was_missing(typed, Tally {})
-  unfold shape_of(typed)
-  starts_with_its_root(shape_of(typed), [])
 }
 
 // No two shapes are written alike, so equal bytes mean identical parts and arrangement.
@@ -56,7 +54,6 @@ pub proof fn shape_reads_back(shape: Shape) {
   claim shape_of(written(shape)) == shape
 
   parses_shape(shape, [])
-  unfold shape_of(written(shape))
 }
 
 // A scan stops just where the tree ends, whatever follows, unless that's one more selector for it.

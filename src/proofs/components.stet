@@ -12,7 +12,6 @@ proof fn expands_to_its_standard(known: Components, typed: [u8]) {
   expands_shape(known, shape_of(typed), [])
   shape.shape_reads_back(tree)
   shape.scan_stops_at_the_end(tree, [])
-  shape.starts_with_its_root(tree, [])
 }
 
 proof fn keeps_selectors(known: Components, selectors: [Char], rest: [u8]) {
@@ -107,6 +106,7 @@ pub proof fn never_shortens(known: Components, typed: [u8]) {
   claim known.expanded(typed).size >= typed.size
 
   if reading(typed) is :character(first, width) {
+    // No character has more than four bytes, and no form has fewer.
     if known.known_form(first) is some(form) { description.finished_has_four_bytes(form) }
     never_shortens(known, typed[width..])
   }

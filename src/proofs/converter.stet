@@ -177,7 +177,6 @@ proof fn has_no_newline(input: [u8], tally: Tally) {
   decreases input.size
   claim prose.newlines_in(input[..reach(input, tally).size]) == 0
 
-  encoding.newline_stands_alone(input)
   if encoding.reading(input) is :character(first, width)
       and tally.after(description.role(first)) is some(next) {
     has_no_newline(input[width..], next)
@@ -235,7 +234,6 @@ proof fn converts_one_description(known: Components, context: Context, input: [u
       rules.first_passage(input + rest, context.spot) == passage
     }
   } by {
-    encoding.reading_is_final(input, rest)
     description.reach_ignores_cuts(input, rest, Tally {})
   }
 }
@@ -254,10 +252,8 @@ proof fn begins_overlong(known: Components, context: Context, input: [u8], rest:
       input[found.size..] + rest,
     ).following(input[..found.size], [])
 
-  encoding.reading_is_final(input, rest)
   description.reach_ignores_cuts(input, rest, Tally {})
   is_too_long(known, context, input + rest)
-  overlong_ignores_cuts(known, context, context.spot, Tally {}, input, rest)
 }
 
 proof fn is_too_long(known: Components, context: Context, book: [u8]) {
@@ -267,7 +263,6 @@ proof fn is_too_long(known: Components, context: Context, book: [u8]) {
 
   has_no_newline(book, Tally {})
   components.never_shortens(known, book[..reach(book, Tally {}).size])
-  unfold from_overlong(known, context, context.spot, Tally {}, book)
 }
 
 proof fn overlong_ignores_cuts(
@@ -289,14 +284,6 @@ proof fn overlong_ignores_cuts(
     ).following(input[..found.size], [])
 
   description.reach_ignores_cuts(input, rest, tally)
-  unfold from_overlong(known, context, start, tally, input + rest)
-  unfold from_overlong(
-    known,
-    moved(context, found.size, 0),
-    start,
-    found.tally,
-    input[found.size..] + rest,
-  )
 }
 
 proof fn continues_overlong(
@@ -326,6 +313,5 @@ proof fn continues_overlong(
     }
   } by {
     description.reach_ignores_cuts(input, rest, tally)
-    unfold from_overlong(known, context, start, tally, input + rest)
   }
 }

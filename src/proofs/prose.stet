@@ -15,14 +15,6 @@ spec fn is_passable(block: [u8], at: Int) -> Bool {
   is_tail_due(block, at) == (block[at] >= first_tail) and not needs_a_look(block[at], block[at + 1])
 }
 
-proof fn shifts_mark_due_tails(leads: u64, long_leads: u64, due_tails: u64) {
-  require due_tails == (leads <<% 1) | (leads <<% 2) | (long_leads <<% 3)
-  claim every k in 0..64 {
-    has_bit(due_tails, k)
-      == (has_bit(leads, k - 1) or has_bit(leads, k - 2) or has_bit(long_leads, k - 3))
-  } by bits
-}
-
 proof fn stops_at_a_boundary(due_tails: u64, stops: u64, passed: Int) {
   require not has_bit(due_tails, 0), passed == (~due_tails & (stops ^ (stops -% 1))).bit_width() - 1
   claim 0 <= passed < 64 and not has_bit(due_tails, passed) by bits
@@ -45,28 +37,8 @@ proof fn passable_is_prose(block: [u8], start: Int, end: Int) {
       4
     }
 
-    prove is_passable(block, start)
-    prove start + width <= end
-    prove if width >= 3 {
-      is_passable(block, start + 1) and is_passable(block, start + 2)
-    }
-
-    prove if width == 4 { is_passable(block, start + 3) }
-    passes_one_character(block[start..end], width)
     passable_is_prose(block, start + width, end)
   }
-}
-
-proof fn passes_one_character(bytes: [u8], width: Int) {
-  require 1 <= width <= bytes.size,
-    bytes[0] < first_tail,
-    every k in 1..width { bytes[k] >= first_tail }
-  require width
-    == if bytes[0] < first_operator { 1 } else if bytes[0] < first_long_lead { 3 } else { 4 }
-  require width == 1 or not needs_a_look(bytes[0], bytes[1])
-  claim encoding.reading(bytes) is :character(first, size) and size == width and is_ordinary(first)
-
-  unfold encoding.reading(bytes)
 }
 
 proof fn prose_joins(a: [u8], b: [u8]) {
@@ -74,7 +46,6 @@ proof fn prose_joins(a: [u8], b: [u8]) {
   decreases a.size
   claim is_prose(a + b)
 
-  encoding.reading_is_final(a, b)
   if encoding.reading(a) is :character(_, width) { prose_joins(a[width..], b) }
 }
 

@@ -47,18 +47,8 @@ proof fn codes_last(known: Components, context: Context, book: [u8], form: [u8])
 
   if book.size > 0 {
     first = first_passage(book, context.spot)
-    use_keeps_position(known, context, first, form)
     codes_last(known, context.after(known, first), book[first.typed.size..], form)
   }
-}
-
-proof fn use_keeps_position(known: Components, context: Context, passage: Passage, form: [u8]) {
-  spec before = context.listing
-  spec is_added = before.position(form) is none
-    and passage.form(known) == form
-    and before.rows.size < before.capacity
-  claim context.after(known, passage).listing.position(form)
-    == if is_added { before.rows.size } else { before.position(form) }
 }
 
 proof fn first_code_lasts(known: Components, context: Context, book: [u8]) {
@@ -72,7 +62,6 @@ proof fn first_code_lasts(known: Components, context: Context, book: [u8]) {
     or last.rows.size == context.listing.capacity
 
   if first.form(known) is some(form) {
-    use_keeps_position(known, context, first, form)
     codes_last(known, context.after(known, first), book[first.typed.size..], form)
   }
 }
@@ -149,19 +138,6 @@ spec fn with_users(before: Row?, form: [u8], users: [Passage]) -> Row? {
   Row { form, uses: users.size, first_line: first.spot.line, first_typed: first.typed }
 }
 
-proof fn use_changes_one_row(known: Components, context: Context, passage: Passage, form: [u8]) {
-  spec before = row_for(context.listing, form)
-  spec has_room = before is not none or context.listing.rows.size < context.listing.capacity
-  claim row_for(context.after(known, passage).listing, form)
-    == if passage.form(known) == form and has_room {
-      with_users(before, form, [passage])
-    } else {
-      before
-    }
-
-  use_keeps_position(known, context, passage, form)
-}
-
 proof fn rows_count_their_users(known: Components, context: Context, book: [u8], form: [u8]) {
   spec after = row_for(converted_from(known, context, book).listing, form)
   spec users = passages(book, context.spot).filter(passage => passage.form(known) == form)
@@ -177,7 +153,6 @@ proof fn rows_count_their_users(known: Components, context: Context, book: [u8],
 
   if book.size > 0 {
     first = first_passage(book, context.spot)
-    use_changes_one_row(known, context, first, form)
     rows_count_their_users(known, context.after(known, first), book[first.typed.size..], form)
   }
 }

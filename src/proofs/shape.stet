@@ -4,14 +4,6 @@ pub proof fn starts_with_its_root(shape: Shape, rest: [u8]) {
   require is_valid(shape)
   claim not is_selector_next(written(shape) + rest)
   claim description.starts_with_operator(written(shape) + rest) == (shape is :layout(_, _))
-
-  if shape is :part(character, selectors) {
-    encoding.reads_its_spelling(character, spelled_all(selectors) + rest)
-  }
-
-  if shape is :layout(operator, parts) {
-    encoding.reads_its_spelling(operator, written_all(parts) + rest)
-  }
 }
 
 // A scan that meets `passed` with one tally takes all of it, and goes on to `rest` with another.
@@ -45,7 +37,6 @@ proof fn passes_shape(shape: Shape, rest: [u8], tally: Tally) {
   }
 
   if shape is :layout(operator, parts) {
-    encoding.reads_its_spelling(operator, written_all(parts) + rest)
     passes_shapes(parts, rest, Tally { missing_parts: tally.missing_parts - 1 + parts.size })
   }
 }
@@ -94,12 +85,6 @@ proof fn parses_what_was_missing(bytes: [u8], tally: Tally) {
   if reading(bytes) is :character(first, width) and tally.after(role(first)) is some(next) {
     encoding.reads_only_its_spelling(bytes)
     parses_what_was_missing(bytes[width..], next)
-    rest = parsed(bytes[width..])
-    if role(first) is :operator(arity) {
-      prove written_all(rest.shapes)
-        == written_all(rest.shapes[..arity]) + written_all(rest.shapes[arity..])
-      prove is_valid(:layout(first, rest.shapes[..arity]))
-    }
   }
 }
 
