@@ -54,3 +54,29 @@ test "the operators' needs add up to the missing parts" (symbols: List<Symbol>) 
   (typed, missing_parts) = scanned("⿱" + symbols.map(symbol => symbol.text).join(""))
   expect needs(typed).sum(need => need.parts) == missing_parts
 }
+
+// Reads one part by recursion, and notes each operator that runs out of symbols.
+fn read_part(edit symbols: List<Symbol>, edit unmet: List<Need>) {
+  (operator, arity) = match symbols.remove(0) {
+    :one => ('⿾', 1)
+    :two => ('⿰', 2)
+    :three => ('⿳', 3)
+    :tree | :variant => return
+  }
+
+  for given in 0..arity {
+    if symbols.is_empty() {
+      unmet.push(Need { operator, parts: arity - given })
+      return
+    }
+
+    read_part(edit symbols, edit unmet)
+  }
+}
+
+test "each need is put down to the right operator" (later: List<Symbol>) {
+  var symbols = [Symbol.three] + later, unmet = List<Need>()
+  (typed, _) = scanned(symbols.map(symbol => symbol.text).join(""))
+  read_part(edit symbols, edit unmet)
+  expect needs(typed) == unmet
+}
