@@ -53,15 +53,44 @@ book's volumes into one run, and always convert the book as it was typed.
 A tail is `C0`–`FF`, and carries its low six bits. So ⿰木木 is `80 A6 DC E8 A6 DC E8`.
 
 ## What's proved and what's tested
-Proved, for every input:
-- Each character reads back from its Zupu bytes, and no other bytes read as that character.
-- The dictionary gives two forms the same code exactly when they're the same bytes, and never moves
-  or drops a code. It keeps to its number of codes, and refuses only a new form when it's full.
+src/rules.stet says what converting a whole book gives. It's proved that `convert` prints just that,
+and works out just those reports and rows of the list, **however the input is cut into pieces.** So
+for every book and table, in a run that exits with 0 or 1:
+- **Codes.** A description that has a code shares it with exactly those whose expanded parts and
+  arrangement are identical, selectors included. That's stated on trees, in src/shape.stet.
+- **Kept as typed.** A description that has no code comes out as it went in, and has one report,
+  with its line and byte. It only goes without a code if it's unfinished, if its form doesn't fit an
+  entry, or if other forms have all the codes. The exit code is 0 exactly when there's no report.
+- **All other text,** damaged or not, comes out byte for byte, and holds no code.
+- **The list** has one row for each code in the output and no others, with its form, its number of
+  uses, and the line and spelling of the first.
 
-Only tested: finding descriptions, expanding them into the forms that the dictionary is given,
-keeping all other text, the reports, the list, and getting the same result however the input is cut.
-Generated books are compared with a slow model, and test/largest.py runs the program at its limits.
-Most indexes and sums outside the encoding are checked at run time.
+These are proved too:
+- The operators, parts and selectors are just the characters listed above. A finished description
+  is a whole tree, and ends just where that tree does.
+- In a table that's accepted, each component's form is its definition expanded all the way down, and
+  no two components have the same form.
+- Between pieces, the converter holds at most 1,027 bytes of the book and 3 KB of scratch, besides
+  the table and the dictionary. The dictionary keeps to its number of codes and its size of entry,
+  and never moves or drops a code. What a piece gives out is in proportion to its size.
+- The converter never loops forever on a piece, and only refuses a book that holds a code.
+- Each character reads back from its Zupu bytes, and no other bytes read as that character.
+
+The proofs stop short of these, which are only tested:
+- Reading the options and handing them to the converter, reading a table's lines into definitions,
+  and that a table with no mistake is accepted.
+- Wording and printing the reports, including what each operator still needs, and where a refused
+  book's code is. Writing the list's rows as text, and saving it.
+- The `encode` and `decode` commands.
+- Real memory, since the proofs limit lengths and not allocations. test/memory.py measures it.
+- That the limits are 65,534 codes and 1,024 bytes, which the claims take from the code.
+
+The proofs assume that the book doesn't change while it's read. They don't rule out a panic: some
+indexes and counters, and that a description is whole characters, are checked at run time.
+
+src/model.tests compares the book, the reports and the whole list with a slow model's, on generated
+books and tables. test/roles.py tries each assigned character against Unicode's own data, and
+test/largest.py runs the program at its limits.
 
 On one core, a 245 MB book with a description on every fifth line converts in about 0.25 s, and one
 of 20 million descriptions in about 2 s. Both take under 15 MB of memory, as does a 5 GB book. A
