@@ -1,5 +1,5 @@
 #!/bin/sh
-# The list mustn't replace a book that the shell opened, which a simulated machine can't show.
+# A run mustn't spoil a file that the shell opened, which a simulated machine can't show.
 set -e
 
 refused() {
@@ -14,6 +14,10 @@ cp book original
 refused convert --list book < book
 cmp book original
 refused convert book --list converted > converted
+refused convert book --list errors
+refused convert book --list list 1<> book
+refused decode book >> book
+cmp book original
 
 echo old > list
 "$PROGRAM" convert --list list < book > converted
