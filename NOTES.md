@@ -32,4 +32,6 @@
   U+FFFD for each, report how many there were, and exit with 1.
 - Reports give positions in the input. Lines count from 1 and end at LF, and bytes count from 0.
 - The list is saved whole, after the last of the book is written. It can't be the same file as the
-  book, the table or the output.
+  book, the table, the output or the reports.
+- Every command refuses to run if its output or its reports would go to a file that it reads. If
+  it's the reports, it exits with 2 and says nothing. The output and the reports may share a file.

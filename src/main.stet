@@ -36,21 +36,27 @@ table Exit | code: u8 {
   failed   | 2
 }
 
-type ListIsInUse {}
+// Which of a run's results would go to a file that has another job.
+type SharedFile = reports | output | list
 
-// Saving the list replaces a file, which mustn't be the book, as in `--list book < book`.
-fn is_list_in_use(options: Convert) -> Bool {
-  list = options.list.path()
-  if io.stat(list)?.kind != :file { return false }
-  [options.book, options.components].any(
-    input => input is some(file) and io.is_same_file(file.path(), list)
-  )
-    or io.is_same_file("/dev/stdin", list)
-    or io.is_same_file("/dev/stdout", list)
+// Refuses a run that would write to an input, or save its list over anything else that it uses.
+fn check_files(input: cli.File?, table: cli.File? = none, list: cli.File? = none) {
+  var in_use: List<Path> = [input?.path() else "/dev/stdin"]
+  if table is some(file) { in_use.push(file.path()) }
+  if is_file_among("/dev/stderr", in_use) { fail SharedFile.reports }
+  if is_file_among("/dev/stdout", in_use) { fail SharedFile.output }
+
+  in_use.extend(["/dev/stdout", "/dev/stderr"])
+  if list is some(file) and is_file_among(file.path(), in_use) { fail SharedFile.list }
+}
+
+// A terminal, a socket or /dev/null can do several jobs at once.
+fn is_file_among(path: Path, others: [Path]) -> Bool {
+  io.stat(path)?.kind == :file and others.any(other => io.is_same_file(path, other))
 }
 
 fn convert(options: Convert) -> Exit {
-  if is_list_in_use(options) { fail ListIsInUse {} }
+  check_files(options.book, options.components, options.list)
   known = if options.components is some(file) {
     components.parse(io.read_text(file.path()))
   } else {
@@ -119,6 +125,7 @@ fn flush(edit output: Output) {
 }
 
 fn transcode(options: Transcode, direction: Direction) -> Exit {
+  check_files(options.file)
   var transcoder = Transcoder(direction)
   each_piece(options.file, (piece, is_last) => io.write_stdout(transcoder.feed(piece, is_last)))
   if transcoder.damaged_bytes == 0 { return :clean }
@@ -155,7 +162,9 @@ fn main() -> u8 {
       BadLine(bad) => "components, {bad.message()}"
       CodeInBook(code) =>
         "{code.place.describe()}: this is already a code, so convert the book as it was typed"
-      ListIsInUse(_) => "--list needs a file of its own"
+      SharedFile(:reports) => return Exit.failed.code  // A message would be written into the input.
+      SharedFile(:output) => "the output needs a file of its own"
+      SharedFile(:list) => "--list needs a file of its own"
     }
 
     return io.report(Exit.failed.code, "zupu: {system.unquoted_line(message)}")
