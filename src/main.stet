@@ -147,6 +147,13 @@ fn each_piece<E>(file: cli.File?, handle: fn([u8], Bool) fails E) {
 }
 
 fn run(command: Command) -> Exit {
+  // A run that loses a report fails. A log wouldn't say that it had lost one.
+  claim if succeeds {
+    every Stderr.write(_) returned written { written is :done }
+  }
+
+  claim never uses Log except [Stderr.write]
+
   match command {
     :convert(options) => convert(options)
     :encode(options) => transcode(options, :encode)
