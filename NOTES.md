@@ -31,6 +31,7 @@
 - `convert` keeps damaged bytes, and reports each run of them once. `encode` and `decode` write
   U+FFFD for each, report how many there were, and exit with 1.
 - Reports give positions in the input. Lines count from 1 and end at LF, and bytes count from 0.
+- A run whose reports can't all be written, as to a full disk or a closed pipe, exits with 2.
 - The list is saved whole, after the last of the book is written. It can't be the same file as the
   book, the table, the output or the reports.
 - Every command refuses to run if its output or its reports would go to a file that it reads. If

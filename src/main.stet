@@ -117,11 +117,17 @@ fn print_converted(take input: io.Reader, edit converter: Converter) -> Exit {
 fn flush(edit output: Output) {
   io.write_stdout(output.book)
   if not output.reports.is_empty() {
-    io.print_error(output.reports.map(report => "zupu: {report.message()}").join("\n"))
+    write_reports(output.reports.map(report => "zupu: {report.message()}\n").join(""))
   }
 
   output.book.clear()
   output.reports.clear()
+}
+
+// io.print_error would ignore a failure, and escape some private-use parts. A report only quotes a
+// description, which has no control characters.
+fn write_reports(lines: Str) {
+  if Stderr.write(lines) is :failed(reason) { fail io.Error { path: "standard error", reason } }
 }
 
 fn transcode(options: Transcode, direction: Direction) -> Exit {
@@ -131,7 +137,7 @@ fn transcode(options: Transcode, direction: Direction) -> Exit {
   if transcoder.damaged_bytes == 0 { return :clean }
 
   count = transcoder.damaged_bytes.with_noun("byte", "bytes")
-  io.print_error("zupu: U+FFFD stands for {count} that couldn't be read as {direction.source}")
+  write_reports("zupu: U+FFFD stands for {count} that couldn't be read as {direction.source}\n")
   :reported
 }
 
