@@ -74,11 +74,13 @@ These are proved too:
   the table and the dictionary. The dictionary keeps to its number of codes and its size of entry,
   and never moves or drops a code. What a piece gives out is in proportion to its size.
 - The converter never loops forever on a piece, and only refuses a book that holds a code.
+- A run fails if a write of its reports does.
 - Each character reads back from its Zupu bytes, and no other bytes read as that character.
 
 The proofs stop short of these, which are only tested:
-- Reading the options and handing them to the converter, reading a table's lines into definitions,
-  and that a table with no mistake is accepted.
+- Reading the options, opening the files that they name, and refusing a file that has two jobs.
+- Reading a table's lines into definitions, that putting those in order comes to an end, and that a
+  table with no mistake is accepted.
 - Wording and printing the reports, including what each operator still needs, and where a refused
   book's code is. Writing the list's rows as text, and saving it.
 - The `encode` and `decode` commands.

@@ -55,7 +55,28 @@ fn is_file_among(path: Path, others: [Path]) -> Bool {
   io.stat(path)?.kind == :file and others.any(other => io.is_same_file(path, other))
 }
 
+spec fn is_table_for(options: Convert, known: Components) -> Bool {
+  if options.components is none {
+    every character: Char { known.known_form(character) is none }
+  } else {
+    components.parse returned known
+  }
+}
+
 fn convert(options: Convert) -> Exit {
+  // The book is printed once, by the rules for the table and the number of codes that were given.
+  claim if succeeds {
+    print_converted.calls.size == 1 and print_converted returned result
+  }
+
+  claim before print_converted(_, fresh) {
+    any Converter.new(table, _) returned _ {
+      is_table_for(options, table) and every book: List<u8> {
+        fresh.outcome(Output {}, book) == rules.converted(table, options.max_codes, book)
+      }
+    }
+  }
+
   check_files(options.book, options.components, options.list)
   known = if options.components is some(file) {
     components.parse(io.read_text(file.path()))
@@ -168,6 +189,15 @@ fn run(command: Command) -> Exit {
 }
 
 fn main() -> u8 {
+  // Nothing is added to a converted book, and the exit code doesn't hide its reports.
+  claim never uses Stdout except [print_converted, transcode, cli.read, cli.report]
+  claim convert.calls.size + transcode.calls.size <= 1
+  claim if result != 2 {
+    convert never failed and every convert(_) returned ended {
+      result == if ended is :clean { 0 } else { 1 }
+    }
+  }
+
   command = cli.read<Command>("zupu") catch e { return cli.report(e) }
   exit = run(command) catch failure {
     message: Text = match failure {
