@@ -3,12 +3,23 @@
 ## Open questions
 - **Must codes last from one run to the next?** The spec doesn't say so, and they don't. Each run
   numbers its forms in the order it meets them, so a list belongs to the book that it was made with.
-  A book that already holds a code is refused, since that code could be given to another form.
+- **May a book have plane 15 characters of its own?** Those are the codes, so `convert` stops with 2
+  at the first one, although the spec says that all other text is unchanged. To pass them through,
+  it would have to be told which codes are free, since it may already have given that one out.
 - **How does a typist end a description early?** Descriptions have no closing mark. If a part is
   left out and a Han character follows at once, that character is taken for the part, and no program
   could tell. The list shows each form as it was first typed, with its line, for proofreading.
 - **What if two known components expand to the same form,** as 土 and 士 would to ⿱十一? Names that
   use them would have identical expansions and still be lookalikes, so such a table is refused.
+- **Should a finished description get a code if damaged bytes follow it?** It does, and the damage
+  is reported. If those bytes were a variation selector, the variant has the plain form's code until
+  the book is mended and converted again. It could be kept as typed instead.
+- **Are these the right parts?** Unassigned code points in README.md's ranges count, so that newer
+  Han characters will, and so do the four noncharacters there. Bopomofo and kana, such as ㄅ and コ,
+  don't, so a description that uses one for its shape is reported as unfinished.
+- **Should a table accept more kinds of spacing?** A full-width space between a component and its
+  parts is refused. A bare CR doesn't end a line, so a table that has only those, and starts with a
+  comment, is all comment: nothing is expanded, and nothing is reported.
 
 ## Rules that must always hold
 1. My family's variant is never replaced by a lookalike: two descriptions share a code only if their

@@ -96,4 +96,4 @@ test/largest.py runs the program at its limits.
 
 On one core, a 245 MB book with a description on every fifth line converts in about 0.25 s, and one
 of 20 million descriptions in about 2 s. Both take under 15 MB of memory, as does a 5 GB book. A
-dictionary with every entry full takes 140 MB.
+dictionary with every entry full takes 140 MB, and a table of 217,000 of the longest forms 500 MB.
