@@ -49,6 +49,23 @@ test "what's kept as typed is reported, and the exit code is 1" with scenarios {
   })
 }
 
+test "a variant whose selector is damaged doesn't get the plain form's code" with scenarios {
+  with_tool(() => {
+    name: List<u8> = [0x80, 0xA7, 0xCE, 0xCB, 0xA9, 0xC2, 0xCA]  // ⿰王邊
+    torn_selector: List<u8> = [0xB3, 0xD0, 0xC4]
+    write_file("book", concat([name, ",", name, torn_selector, "\n"]))
+    process = start_command("convert book --list list")
+    expect process.wait_for_exit(1m) == 1
+    expect process.stdout_bytes()
+      == concat([encoding.encode("\u{F0000},"), name, torn_selector, "\n"])
+    expect process.stderr().lines() == [
+      "zupu: line 1, byte 8: ⿰王邊 has no code: damaged bytes follow it",
+      "zupu: line 1, byte 15: these bytes aren't Zupu",
+    ]
+    expect read_file("list") == "{header}U+F0000\t⿰王邊\t1\t1\t⿰王邊\n"
+  })
+}
+
 test "text comes out before the input has ended" with scenarios {
   with_tool(() => {
     process = start_command("convert --list list")
