@@ -11,9 +11,6 @@
   could tell. The list shows each form as it was first typed, with its line, for proofreading.
 - **What if two known components expand to the same form,** as 土 and 士 would to ⿱十一? Names that
   use them would have identical expansions and still be lookalikes, so such a table is refused.
-- **Should a finished description get a code if damaged bytes follow it?** It does, and the damage
-  is reported. If those bytes were a variation selector, the variant has the plain form's code until
-  the book is mended and converted again. It could be kept as typed instead.
 - **Are these the right parts?** Unassigned code points in README.md's ranges count, so that newer
   Han characters will, and so do the four noncharacters there. Bopomofo and kana, such as ㄅ and コ,
   don't, so a description that uses one for its shape is reported as unfinished.
@@ -31,6 +28,8 @@
 5. Every code in the converted book is on the list to be drawn, once, with its form.
 6. A book of any length converts in bounded memory, and the result doesn't depend on how it was cut
    into pieces on its way in.
+7. A name that runs straight into damaged bytes stays as it was typed, and I'm told where it is,
+   however the book is cut into pieces.
 
 ## Other rules
 - A description that's kept as typed is kept whole, with any finished descriptions inside it.

@@ -225,3 +225,24 @@ pub proof fn the_list_is_exact(known: Components, capacity: Capacity, book: [u8]
   no_form_is_repeated(known, Context { listing: Listing { capacity } }, book)
   rows_count_their_users(known, Context { listing: Listing { capacity } }, book, row.form)
 }
+
+// Rule 7: if the bytes after a name aren't a character, they may once have been its selector. So
+// whatever is on the list, the name comes out as typed, adds no row or use, and is reported.
+pub proof fn a_name_before_damage_is_kept(
+  known: Components,
+  capacity: Capacity,
+  book: [u8],
+  name: Passage,
+) {
+  spec outcome = converted(known, capacity, book)
+  spec end = name.spot.offset + name.typed.size
+
+  require passages(book, Spot {}).has(name), name.kind is :description(_)
+  require 0 <= end < book.size and reading(book[end..]) is not :character(_, _)
+
+  claim name.output(known, outcome.listing) == name.typed and name.form(known) is none
+  claim outcome.notes.any(note => note.spot == name.spot)
+
+  passages_are_the_book(book)
+  what_is_kept_is_reported(known, capacity, book)
+}
