@@ -21,7 +21,7 @@
 ## Rules that must always hold
 1. My family's variant is never replaced by a lookalike: two descriptions share a code only if their
    expanded parts and arrangement are identical.
-2. One form has one code throughout the book, however it was typed.
+2. One form has one code throughout the book, however it was typed, except where rule 7 gives it none.
 3. A description that's unfinished, or that the dictionary has no room for, stays as it was typed,
    and I'm told where it is.
 4. All other text comes out byte for byte as it went in.
@@ -33,6 +33,8 @@
 
 ## Other rules
 - A description that's kept as typed is kept whole, with any finished descriptions inside it.
+- A description has one report, for the first of these that applies: it's unfinished, it's too long,
+  damaged bytes follow it, or the dictionary is full. The damaged bytes have their own report.
 - A component is expanded only inside a description, and not if a variation selector follows it.
 - A description gets a code even if it spells a known component: ⿰木木 doesn't become 林.
 - ？ isn't a part, since two unreadable parts needn't be the same. 々 and 〇 are parts.

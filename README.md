@@ -36,6 +36,10 @@ book's volumes into one run, and always convert the book as it was typed.
   - Radicals are U+2E80–2FDF, and strokes are U+31C0–31EE.
   - Private use is U+E000–F8FF and U+100000–10FFFD. Plane 15 is kept for the codes.
   - Selectors are U+FE00–FE0F and U+E0100–E01EF.
+- **Damage.** A finished description that damaged bytes follow at once is kept as typed, and
+  reported, since they may have been its selector. A character that's cut off by the end of the book
+  is damage too. But damage that hides an operator, or leaves other valid characters, can still give
+  a wrong name a code.
 - **Known components** are in a UTF-8 table like sample/components.txt. The standard form has them
   all expanded. It never rearranges or substitutes, so ⿲木木木 and ⿰木⿰木木 are two forms.
 - **The dictionary** has 65,534 codes, U+F0000 to U+FFFFD, or fewer with `--max-codes`. An entry holds
@@ -57,10 +61,13 @@ src/rules.stet says what converting a whole book gives. It's proved that `conver
 and works out just those reports and rows of the list, **however the input is cut into pieces.** So
 for every book and table, in a run that exits with 0 or 1:
 - **Codes.** A description that has a code shares it with exactly those whose expanded parts and
-  arrangement are identical, selectors included. That's stated on trees, in src/shape.stet.
+  arrangement are identical, selectors included, apart from any that run straight into damage.
+  That's stated on trees, in src/shape.stet.
+- **A description that runs straight into damage** has no code, and adds no row or use to the list.
 - **Kept as typed.** A description that has no code comes out as it went in, and has one report,
   with its line and byte. It only goes without a code if it's unfinished, if its form doesn't fit an
-  entry, or if other forms have all the codes. The exit code is 0 exactly when there's no report.
+  entry, if it runs straight into damage, or if other forms have all the codes. The exit code is 0
+  exactly when there's no report.
 - **All other text,** damaged or not, comes out byte for byte, and holds no code.
 - **The list** has one row for each code in the output and no others, with its form, its number of
   uses, and the line and spelling of the first.

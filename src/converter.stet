@@ -40,6 +40,7 @@ pub spec fn Output.notes(self) -> [Note] { @reports.map(report => note_of(report
 spec fn note_of(report: Report) -> Note {
   trouble: Trouble = match report.problem {
     :unfinished(typed) => :unfinished(encoding.spelled_text(typed))
+    :damage_follows(typed) => :damage_follows(encoding.spelled_text(typed))
     :dictionary_full(typed) => :dictionary_full(encoding.spelled_text(typed))
     :too_long(missing_parts) => :too_long(missing_parts)
     :damaged => :damaged
@@ -186,6 +187,9 @@ fn Converter.step_description(edit self, input: [u8], is_last: Bool, edit output
     output.keep(typed, @place, :unfinished(text_of(typed)))
   } else if not @components.expand(typed, edit @form) {
     output.keep(typed, @place, :too_long(0))
+  } else if extent.runs_into_damage {
+    // Those bytes may have been a selector, and then this form isn't the one that was meant.
+    output.keep(typed, @place, :damage_follows(text_of(typed)))
   } else if @dictionary.resolve(@form, typed, @place.line) is some(code) {
     encoding.write(edit output.book, code)
   } else {

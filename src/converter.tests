@@ -66,6 +66,50 @@ test "damaged bytes are kept, and each run of them is reported once" {
   }
 }
 
+// Each way for bytes not to be a character. The first five are what's left of U+E0100.
+const damages: List<List<u8>> = [
+  [0xB3],
+  [0xB3, 0xD0],
+  [0xB3, 0xD0, 0xC4],
+  [0xB3, 0xC4, 0xC0],
+  [0xD0, 0xC4, 0xC0],
+  [0x91],                    // not an operator
+  [0xB4, 0xD0, 0xC4, 0xC0],  // not a lead byte
+  [0xA0, 0xC0, 0xEC],        // a comma in three bytes
+  [0xAD, 0xE0, 0xC0],        // a surrogate
+]
+
+test "a description that runs into damage is kept, and has one report" {
+  fits = "⿾".repeat(1021)
+  (name, problem) = each(
+    ("⿰王邊", Problem.damage_follows("⿰王邊")),
+    ("⿰王邊\u{FE00}", Problem.damage_follows("⿰王邊\u{FE00}")),
+    ("{fits}木", Problem.damage_follows("{fits}木")),
+    ("⿰王", Problem.unfinished("⿰王")),
+    ("{fits}林", Problem.too_long(0)),
+    ("{fits}⿾木", Problem.too_long(0)),
+  )
+  typed = encoding.encode(name)
+  kept = concat([typed, damages[each(0..damages.size)], each("", "\n")])
+  book = encoding.encode("⿰王邊") + kept
+  expect convert(book, each(1, 5, 9999), capacity: each(1, 2)) == Output {
+    book: encoding.encode("\u{F0000}") + kept,
+    reports: [
+      Report { place: Place { line: 1, offset: 7 }, problem },
+      Report { place: Place { line: 1, offset: 7 + typed.size }, problem: :damaged },
+    ],
+  }
+}
+
+test "a description that runs into damage leaves its code for one that doesn't" {
+  damage = damages[each(0..damages.size)]
+  kept = encoding.encode("⿰王邊") + damage
+  output = convert(kept + encoding.encode("⿰口土公") + damage, each(1, 99), capacity: 1)
+  expect output.book == kept + encoding.encode("\u{F0000}公") + damage
+  expect output.reports.map(found => found.problem)
+    == [:damage_follows("⿰王邊"), :damaged, :damaged]
+}
+
 test "a book that already holds a code is refused" {
   expect convert(encoding.encode("\n木\u{F0007}"), each(1, 9)) fails CodeInBook {
     place: Place { line: 2, offset: 4 },

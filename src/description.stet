@@ -3,7 +3,7 @@
 
 must only panic explicitly
 
-import ./encoding { reading }
+import ./encoding { is_damage_next, reading }
 
 pub type Arity = Int where 1 <= it <= 3
 
@@ -107,7 +107,7 @@ inline fn Progress.accept(edit self, next: Role) -> Bool {
 }
 
 // The bytes that belong to a description. If it hasn't ended, later input may add to them.
-pub data Extent { size: Size, has_ended: Bool }
+pub data Extent { size: Size, has_ended: Bool, runs_into_damage: Bool = false }
 
 // How many bytes a description takes, its tally there, and whether it stopped for lack of input.
 // shape.stet proves that this is where its tree of operators and parts ends.
@@ -117,6 +117,7 @@ pub spec fn reach(bytes: [u8], tally: Tally) -> Reach {
   decreases bytes.size
   claim 0 <= result.size <= bytes.size
   claim if result.is_cut_off { bytes.size - result.size < 4 }
+  claim result.is_cut_off == (reading(bytes[result.size..]) is :cut_off)
 
   if reading(bytes) is :character(character, width) and tally.after(role(character)) is some(next) {
     rest = reach(bytes[width..], next)
@@ -148,6 +149,7 @@ pub inline fn Progress.scan(edit self, bytes: [u8], is_last: Bool) -> Extent {
   claim result.size <= bytes.size
   claim result.size == whole.size and @tally() == whole.tally
   claim result.has_ended == (is_last or not whole.is_cut_off)
+  claim result.runs_into_damage == (result.has_ended and is_damage_next(bytes[whole.size..]))
 
   var size: Size = 0
   loop {
@@ -160,8 +162,8 @@ pub inline fn Progress.scan(edit self, bytes: [u8], is_last: Bool) -> Extent {
         if not @accept(role(character)) { break }
         size += width
       }
-      :cut_off => return Extent { size, has_ended: is_last }
-      :damaged => break
+      :cut_off if size == bytes.size or not is_last => return Extent { size, has_ended: is_last }
+      :cut_off | :damaged => return Extent { size, has_ended: true, runs_into_damage: true }
     }
   }
 

@@ -183,6 +183,11 @@ pub spec fn reading(bytes: [u8]) -> Reading {
   if Char.of(u32(point)) is some(character) { :character(character, width) } else { :damaged }
 }
 
+// Whether the rest of a book starts with damage. A character that its end cuts off is damaged too.
+pub spec fn is_damage_next(bytes: [u8]) -> Bool {
+  bytes.size > 0 and reading(bytes) is not :character(_, _)
+}
+
 fn spelling(character: Char) -> List<u8> {
   var bytes = List<u8>()
   write(edit bytes, character)

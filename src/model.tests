@@ -110,6 +110,8 @@ fn model(book: [Symbol], known: [Definition], capacity: Int) -> (Output, Text) {
         problem = :unfinished(typed)
       } else if size_of(parsed.form) > 1024 {
         problem = :too_long(parsed.missing)
+      } else if book.get(end) is some(:garbage | :torn) {
+        problem = :damage_follows(typed)
       } else {
         if forms.size < capacity and not forms.has(parsed.form) { forms.push(parsed.form) }
         number = forms.find(parsed.form)

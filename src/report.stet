@@ -10,6 +10,7 @@ pub fn Place.describe(self) -> Text { "line {@line}, byte {@offset}" }
 
 pub type Problem =
   | unfinished(typed: Text)
+  | damage_follows(typed: Text)
   | dictionary_full(typed: Text)
   | too_long(missing_parts: Int)
   | damaged
@@ -22,6 +23,7 @@ pub fn Report.message(self) -> Text {
       needs = description.needs(typed).map(need => "{need.operator} needs {more(need.parts)}")
       "{typed} is unfinished: {needs.join(", then ")}"
     }
+    :damage_follows(typed) => "{typed} has no code: damaged bytes follow it"
     :dictionary_full(typed) => "{typed} has no code: the dictionary is full"
     :too_long(0) => "a description has no code: it expands to more than {max_form_bytes} bytes"
     :too_long(parts) => "a very long description is unfinished: it needs {more(parts)}"

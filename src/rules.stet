@@ -6,12 +6,17 @@ part proofs/rules
 import ./components { Components }
 import ./description { Tally, is_finished, reach, starts_with_operator }
 import ./dictionary { Capacity, Listing, Row, first_code, max_form_bytes }
-import ./encoding { reading, spelled }
+import ./encoding { is_damage_next, reading, spelled }
 import ./prose { newlines_in }
 import ./shape { shape_of }
 
 // A book is a series of passages: descriptions, other characters, and bytes that are neither.
-pub spec data Passage { typed: List<u8>, kind: Kind, spot: Spot }
+pub spec data Passage {
+  typed: List<u8>,
+  kind: Kind,
+  spot: Spot,
+  runs_into_damage: Bool = false,  // It's a description, and damaged bytes follow it at once.
+}
 
 pub spec type Kind = description(missing_parts: Int) | character(Char) | damage
 
@@ -28,7 +33,12 @@ pub spec fn first_passage(book: [u8], spot: Spot) -> Passage {
 
   if starts_with_operator(book) {
     found = reach(book, Tally {})
-    Passage { typed: book[..found.size], kind: :description(found.tally.missing_parts), spot }
+    Passage {
+      typed: book[..found.size],
+      kind: :description(found.tally.missing_parts),
+      spot,
+      runs_into_damage: is_damage_next(book[found.size..]),
+    }
   } else if reading(book) is :character(character, width) {
     Passage { typed: book[..width], kind: :character(character), spot }
   } else {
@@ -49,6 +59,7 @@ pub spec data Note { spot: Spot, trouble: Trouble }
 
 pub spec type Trouble =
   | unfinished(typed: List<u8>)
+  | damage_follows(typed: List<u8>)
   | dictionary_full(typed: List<u8>)
   | too_long(missing_parts: Int)
   | damaged
@@ -56,10 +67,13 @@ pub spec type Trouble =
 // All that the earlier passages leave to the later ones.
 pub spec data Context { listing: Listing, spot: Spot = Spot {}, damage_end: Int? = none }
 
-// The form that a passage asks a code for, if it's a finished description that fits an entry.
+// Whether it's a finished description, with no damage after it that could hide a selector.
+pub spec fn Passage.is_intact(self) -> Bool { @kind is :description(0) and not @runs_into_damage }
+
+// The form that a passage asks a code for, if it's an intact description that fits an entry.
 pub spec fn Passage.form(self, known: Components) -> [u8]? {
   form = known.expanded(@typed)
-  if @kind is :description(0) and form.size <= max_form_bytes { form } else { none }
+  if @is_intact() and form.size <= max_form_bytes { form } else { none }
 }
 
 pub spec fn Passage.code(self, known: Components, listing: Listing) -> Char? {
@@ -78,7 +92,8 @@ pub spec fn Passage.is_code(self) -> Bool {
 pub spec fn Passage.refusal(self, known: Components) -> Trouble {
   match @kind {
     :description(missing) if missing > 0 and @typed.size <= max_form_bytes => :unfinished(@typed)
-    :description(missing) if @form(known) is none => :too_long(missing)
+    :description(missing) if known.expanded(@typed).size > max_form_bytes => :too_long(missing)
+    :description(_) if @runs_into_damage => :damage_follows(@typed)
     else => :dictionary_full(@typed)
   }
 }
@@ -135,6 +150,7 @@ pub spec fn converted(known: Components, capacity: Capacity, book: [u8]) -> Outc
 }
 
 // The passages are the whole book, in order, and each one's spot is where it stands in the book.
+// A description runs into damage just when that's what the book has next.
 pub proof fn passages_are_the_book(book: [u8]) {
   spec all = passages(book, Spot {})
   claim all.flat_map(passage => passage.typed) == book
@@ -147,10 +163,18 @@ pub proof fn passages_are_the_book(book: [u8]) {
     passage.spot.offset == all[..at].sum(earlier => earlier.typed.size)
   }
 
+  claim every passage in all {
+    end = passage.spot.offset + passage.typed.size
+    0 <= end <= book.size
+      and passage.runs_into_damage
+        == (passage.kind is :description(_) and is_damage_next(book[end..]))
+  }
+
   passages_cover(book, Spot {})
+  passages_see_damage(book, Spot {})
 }
 
-// Rules 1 and 2: a description that has a code shares it with just those finished descriptions
+// Rules 1 and 2: a description that has a code shares it with just those intact descriptions
 // whose expanded parts and arrangement are identical.
 pub proof fn one_form_has_one_code(
   known: Components,
@@ -165,8 +189,7 @@ pub proof fn one_form_has_one_code(
   require a.code(known, listing) is not none
 
   claim (a.code(known, listing) == b.code(known, listing))
-    == (b.kind is :description(0)
-      and known.standard(shape_of(a.typed)) == known.standard(shape_of(b.typed)))
+    == (b.is_intact() and known.standard(shape_of(a.typed)) == known.standard(shape_of(b.typed)))
 
   passages_are_finished(book, Spot {})
   if b.kind is :description(0) {
@@ -174,7 +197,7 @@ pub proof fn one_form_has_one_code(
   }
 }
 
-// Rules 3 and 4: a passage comes out as it went in, unless it's a finished description whose form
+// Rules 3 and 4: a passage comes out as it went in, unless it's an intact description whose form
 // is on the final list. Then it comes out as that row's code, wherever in the book it is.
 pub proof fn only_listed_forms_are_replaced(known: Components, capacity: Capacity, book: [u8]) {
   spec outcome = converted(known, capacity, book)
@@ -186,7 +209,7 @@ pub proof fn only_listed_forms_are_replaced(known: Components, capacity: Capacit
 }
 
 // Rule 3: each description that has no code is reported, once and in order, and no other is. One
-// that's finished and fits an entry only goes without a code if all of the codes are taken.
+// that's intact and fits an entry only goes without a code if all of the codes are taken.
 pub proof fn what_is_kept_is_reported(known: Components, capacity: Capacity, book: [u8]) {
   spec outcome = converted(known, capacity, book)
   claim outcome.notes.filter(note => note.trouble is not :damaged)
@@ -243,6 +266,6 @@ pub proof fn a_name_before_damage_is_kept(
   claim name.output(known, outcome.listing) == name.typed and name.form(known) is none
   claim outcome.notes.any(note => note.spot == name.spot)
 
-  passages_are_the_book(book)
+  passages_see_damage(book, Spot {})
   what_is_kept_is_reported(known, capacity, book)
 }

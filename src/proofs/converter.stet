@@ -190,6 +190,7 @@ proof fn converts_one_description(known: Components, context: Context, input: [u
     typed,
     kind: :description(found.tally.missing_parts),
     spot: context.spot,
+    runs_into_damage: encoding.is_damage_next(input[found.size..]),
   }
 
   spec next = context.after(known, passage)
@@ -235,6 +236,7 @@ proof fn converts_one_description(known: Components, context: Context, input: [u
     }
   } by {
     description.reach_ignores_cuts(input, rest, Tally {})
+    encoding.reading_is_final(input[found.size..], rest)
   }
 }
 

@@ -21,6 +21,21 @@ proof fn passages_cover(book: [u8], spot: Spot) {
   }
 }
 
+proof fn passages_see_damage(book: [u8], spot: Spot) {
+  decreases book.size
+  claim every passage in passages(book, spot) {
+    end = passage.spot.offset - spot.offset + passage.typed.size
+    0 <= end <= book.size
+      and passage.runs_into_damage
+        == (passage.kind is :description(_) and is_damage_next(book[end..]))
+  }
+
+  if book.size > 0 {
+    first = first_passage(book, spot)
+    passages_see_damage(book[first.typed.size..], spot.past(first.typed))
+  }
+}
+
 proof fn passages_are_finished(book: [u8], spot: Spot) {
   decreases book.size
   claim every passage in passages(book, spot) {
