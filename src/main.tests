@@ -94,6 +94,25 @@ test "a run that fails says why, and leaves the list alone" with scenarios {
   })
 }
 
+fn run_with_table(table: Str, input: Str = "Chen 17\n") -> CommandResult {
+  write_file("known", table)
+  run_on("convert --list list --components known", input)
+}
+
+const not_a_definition = "expected a component and one finished description, as in 林 ⿰木木"
+
+test "a table's lines may end with a CR alone" with scenarios {
+  with_tool(() => {
+    expect run_with_table("# parts\r林 ⿰木木\r森 ⿱木林\r", "⿰王森⿰王⿱木林")
+      == CommandResult { stdout: "\u{F0000}\u{F0000}" }
+    expect run_with_table("林 ⿰木木\r森 ⿱木林\r") == CommandResult { stdout: "Chen 17\n" }
+    expect run_with_table("# parts\r林 ⿰木木\r林 ⿱木木\r")
+      == failure("components, line 3: 林 is defined twice")
+    expect run_with_table("# parts\r\n林 ⿰木木 # a wood\r\r森 ⿱木林\n士 土\n")
+      == failure("components, line 5: {not_a_definition}")
+  })
+}
+
 test "the list can't replace an input" with scenarios {
   with_tool(() => {
     for input in ["./book", "known"] {
