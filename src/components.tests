@@ -59,3 +59,52 @@ test "a table that doubles on each line is refused before it fills memory" {
   rows = List.filled_by(99, i => "{names[i + 1]} ⿰{names[i]}{names[i]}")
   expect parse(rows.join("\n")) fails BadLine { line: 9, mistake: :too_long(_) }
 }
+
+// Between them, these rows make sound tables, and mistakes that are found early and late.
+table Row | name: Str | body: Str {
+  blank   | ""        | ""
+  wood    | "林"      | "⿰木木"
+  forest  | "森"      | "⿱木林"
+  burning | "焚"      | "⿱林火"
+  earth   | "土"      | "⿱十一"
+  scholar | "士"      | "⿱十一"
+  unnamed | ""        | "⿰日月"
+  bare    | "明"      | ""
+}
+
+table LineEnd | text: Str {
+  lf          | "\n"
+  cr_lf       | "\r\n"
+  cr          | "\r"
+}
+
+data TypedLine { row: Row, has_comment: Bool, end: LineEnd }
+
+fn TypedLine.text(self) -> Text {
+  comment = if @has_comment { "# 炎 ⿱火火" } else { "" }
+  gap = if @row is :blank { "" } else { " " }
+  "{@row.name}{gap}{@row.body}{comment}"
+}
+
+type Meaning = accepted(Components) | refused(BadLine)
+
+fn meaning(table: Str) -> Meaning {
+  :accepted(parse(table) catch bad { return :refused(bad) })
+}
+
+type TypedLines = List<TypedLine> where it.size <= 8
+
+test "a table has the same forms, or mistake and line, however it's typed" (lines: TypedLines) {
+  var typed = "", plain = ""
+  for line in lines {
+    plain.add("{line.row.name} {line.row.body}\n")
+    typed.add(line.text())
+    expected = meaning(plain)
+    expect meaning(typed) == expected
+
+    // With nothing between them, a CR and an LF would be one line end.
+    if typed.ends_with("\r") and line.end is :lf { typed.add(" ") }
+    typed.add(line.end.text)
+    expect meaning(typed) == expected
+  }
+}
