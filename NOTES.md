@@ -15,8 +15,7 @@
   Han characters will, and so do the four noncharacters there. Bopomofo and kana, such as ㄅ and コ,
   don't, so a description that uses one for its shape is reported as unfinished.
 - **Should a table accept more kinds of spacing?** A full-width space between a component and its
-  parts is refused. A bare CR doesn't end a line, so a table that has only those, and starts with a
-  comment, is all comment: nothing is expanded, and nothing is reported.
+  parts is refused.
 
 ## Rules that must always hold
 1. My family's variant is never replaced by a lookalike: two descriptions share a code only if their
@@ -42,7 +41,8 @@
   itself, or as more than a dictionary entry holds.
 - `convert` keeps damaged bytes, and reports each run of them once. `encode` and `decode` write
   U+FFFD for each, report how many there were, and exit with 1.
-- Reports give positions in the input. Lines count from 1 and end at LF, and bytes count from 0.
+- Reports give positions in the input. A book's lines count from 1 and end only at LF, and its bytes
+  count from 0.
 - A run whose reports can't all be written, as to a full disk or a closed pipe, exits with 2.
 - The list is saved whole, after the last of the book is written. It can't be the same file as the
   book, the table, the output or the reports.

@@ -229,7 +229,7 @@ fn read_definitions(text: Str) -> Map<Char, Definition> {
   }
 
   var definitions = Map<Char, Definition>()
-  for index, row in text.trim_prefix("\u{FEFF}").lines() {
+  for index, row in lines_of(text) {
     line = index + 1
     (content, _) = row.cut('#')
     if content.is_blank() { continue }
@@ -241,6 +241,11 @@ fn read_definitions(text: Str) -> Map<Char, Definition> {
   }
 
   definitions
+}
+
+// A table's line ends at LF, at CR LF or at a CR alone.
+fn lines_of(text: Str) -> List<Str> {
+  text.trim_prefix("\u{FEFF}").lines().flat_map(line => line.split('\r').list())
 }
 
 // One character can't be defined as another, since that would replace a variant by a lookalike.
