@@ -113,6 +113,32 @@ test "a table's lines may end with a CR alone" with scenarios {
   })
 }
 
+test "a table may be typed with full-width spaces" with scenarios {
+  with_tool(() => {
+    wide = "\u{3000}"
+    table = "{wide}林{wide}⿰木木{wide}\n{wide}\n森{wide} \t⿱木林{wide}# a forest\n"
+    expect run_with_table(table) == CommandResult { stdout: "Chen 17\n" }
+    expect run_with_table(table, "⿰王森⿰王⿱木⿰木木")
+      == CommandResult { stdout: "\u{F0000}\u{F0000}" }
+    expect run_with_table("土{wide}⿱十一\r士{wide}⿱十一\r") == failure(
+      "components, line 2: 土 and 士 expand to the same form, so names with them would be merged"
+    )
+    expect run_with_table("林 ⿰木{wide}木\n") == failure("components, line 1: {not_a_definition}")
+  })
+}
+
+test "a book's lines end only at LF, however the table is typed" with scenarios {
+  with_tool(() => {
+    write_file("known", "林\u{3000}⿰木木\r")
+    book = "a\rb\r\né\n"
+    expect run_command("convert --list list --components known", input: book) == CommandResult {
+      exit_code: 1,
+      stdout: book,
+      stderr: "zupu: line 2, byte 5: these bytes aren't Zupu\n",
+    }
+  })
+}
+
 test "the list can't replace an input" with scenarios {
   with_tool(() => {
     for input in ["./book", "known"] {
