@@ -78,12 +78,26 @@ table LineEnd | text: Str {
   cr          | "\r"
 }
 
-data TypedLine { row: Row, has_comment: Bool, end: LineEnd }
+table Space | text: Str {
+  plain     | " "
+  tab       | "\t"
+  wide      | "\u{3000}"
+  mixed     | "\u{3000} \t\u{3000}"
+}
+
+data TypedLine {
+  row: Row,
+  before: Space?,
+  between: Space,
+  after: Space?,
+  has_comment: Bool,
+  end: LineEnd,
+}
 
 fn TypedLine.text(self) -> Text {
   comment = if @has_comment { "# 炎 ⿱火火" } else { "" }
-  gap = if @row is :blank { "" } else { " " }
-  "{@row.name}{gap}{@row.body}{comment}"
+  gap = if @row is :blank { "" } else { @between.text }
+  "{@before?.text else ""}{@row.name}{gap}{@row.body}{@after?.text else ""}{comment}"
 }
 
 type Meaning = accepted(Components) | refused(BadLine)
