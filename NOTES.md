@@ -14,8 +14,6 @@
 - **Are these the right parts?** Unassigned code points in README.md's ranges count, so that newer
   Han characters will, and so do the four noncharacters there. Bopomofo and kana, such as ㄅ and コ,
   don't, so a description that uses one for its shape is reported as unfinished.
-- **Should a table accept more kinds of spacing?** A full-width space between a component and its
-  parts is refused.
 
 ## Rules that must always hold
 1. My family's variant is never replaced by a lookalike: two descriptions share a code only if their
@@ -29,6 +27,8 @@
    into pieces on its way in.
 7. A name that runs straight into damaged bytes stays as it was typed, and I'm told where it is,
    however the book is cut into pieces.
+8. A table means the same whichever line ends (LF, CR LF or CR) and spaces (ordinary or full-width)
+   it was typed with.
 
 ## Other rules
 - A description that's kept as typed is kept whole, with any finished descriptions inside it.

@@ -43,6 +43,7 @@ book's volumes into one run, and always convert the book as it was typed.
 - **Known components** are in a UTF-8 table like sample/components.txt. The standard form has them
   all expanded. It never rearranges or substitutes, so ⿲木木木 and ⿰木⿰木木 are two forms.
   - A table's lines end at LF, at CR LF or at a CR alone, and messages count them that way.
+  - A full-width space, U+3000, counts wherever an ordinary one does in a table.
 - **The dictionary** has 65,534 codes, U+F0000 to U+FFFFD, or fewer with `--max-codes`. An entry holds
   a form of up to 1,024 bytes. A description that doesn't fit is kept as typed, and reported.
   Those codes are reserved, and a book that already holds one is refused.

@@ -8,6 +8,8 @@ import ./dictionary { max_form_bytes }
 import ./encoding { reading }
 import ./shape { Shape, is_valid, shape_of, spelled_all, written, written_all }
 
+const full_width_space = "\u{3000}"  // what a Chinese keyboard gives for a space
+
 pub type Mistake =
   | not_a_definition
   | defined_twice(Char)
@@ -254,7 +256,8 @@ fn read_definition(content: Str) -> (Char, List<u8>)? {
     description.role(component) is :part and is_finished(typed)
   }
 
-  [name, body] = content.words().list() else return none
+  spaced = content.replace(full_width_space, " ")
+  [name, body] = spaced.words().list() else return none
   [component] = name.char_list() else return none
   typed = encoding.encode(body)
   if description.role(component) is not :part or not description.is_whole(typed) { return none }
