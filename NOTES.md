@@ -1,19 +1,7 @@
 # Notes
 
 ## Open questions
-- **Must codes last from one run to the next?** The spec doesn't say so, and they don't. Each run
-  numbers its forms in the order it meets them, so a list belongs to the book that it was made with.
-- **May a book have plane 15 characters of its own?** Those are the codes, so `convert` stops with 2
-  at the first one, although the spec says that all other text is unchanged. To pass them through,
-  it would have to be told which codes are free, since it may already have given that one out.
-- **How does a typist end a description early?** Descriptions have no closing mark. If a part is
-  left out and a Han character follows at once, that character is taken for the part, and no program
-  could tell. The list shows each form as it was first typed, with its line, for proofreading.
-- **What if two known components expand to the same form,** as 土 and 士 would to ⿱十一? Names that
-  use them would have identical expansions and still be lookalikes, so such a table is refused.
-- **Are these the right parts?** Unassigned code points in README.md's ranges count, so that newer
-  Han characters will, and so do the four noncharacters there. Bopomofo and kana, such as ㄅ and コ,
-  don't, so a description that uses one for its shape is reported as unfinished.
+None.
 
 ## Rules that must always hold
 1. My family's variant is never replaced by a lookalike: two descriptions share a code only if their
@@ -31,6 +19,13 @@
    it was typed with.
 
 ## Other rules
+- Each run numbers its codes afresh, in the order that it meets their forms, so a list belongs to
+  the book that it was made with.
+- A book with plane 15 characters of its own, U+F0000 to U+FFFFD, is refused, since those are the
+  codes. `convert` stops with 2 at the first one.
+- A Han character that follows an omitted part is taken for that part.
+- The parts are README.md's ranges, whole, with their unassigned code points and noncharacters.
+  Bopomofo and kana aren't parts, so a description that uses ㄅ or コ is reported as unfinished.
 - A description that's kept as typed is kept whole, with any finished descriptions inside it.
 - A description has one report, for the first of these that applies: it's unfinished, it's too long,
   damaged bytes follow it, or the dictionary is full. The damaged bytes have their own report.
@@ -38,7 +33,8 @@
 - A description gets a code even if it spells a known component: ⿰木木 doesn't become 林.
 - ？ isn't a part, since two unreadable parts needn't be the same. 々 and 〇 are parts.
 - A table of components is refused if it defines one twice, as a single other character, in terms of
-  itself, or as more than a dictionary entry holds.
+  itself, or as more than a dictionary entry holds. So is one in which two components expand alike,
+  as 土 and 士 would to ⿱十一.
 - `convert` keeps damaged bytes, and reports each run of them once. `encode` and `decode` write
   U+FFFD for each, report how many there were, and exit with 1.
 - Reports give positions in the input. A book's lines count from 1 and end only at LF, and its bytes

@@ -36,6 +36,9 @@ book's volumes into one run, and always convert the book as it was typed.
   - Radicals are U+2E80–2FDF, and strokes are U+31C0–31EE.
   - Private use is U+E000–F8FF and U+100000–10FFFD. Plane 15 is kept for the codes.
   - Selectors are U+FE00–FE0F and U+E0100–E01EF.
+- **An omitted part** can go unnoticed, since a description has no closing mark. A Han character
+  that follows at once is taken for that part, and nothing is reported. The list shows each form as
+  it was first typed, with its line, for proofreading.
 - **Damage.** A finished description that damaged bytes follow at once is kept as typed, and
   reported, since they may have been its selector. A character that's cut off by the end of the book
   is damage too. But damage that hides an operator, or leaves other valid characters, can still give
