@@ -236,7 +236,6 @@ proof fn converts_one_description(known: Components, context: Context, input: [u
     }
   } by {
     description.reach_ignores_cuts(input, rest, Tally {})
-    encoding.reading_is_final(input[found.size..], rest)
   }
 }
 
