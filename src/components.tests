@@ -30,6 +30,11 @@ test "a line has to be one part and one finished description" {
   expect parse("\n{row}") fails BadLine { line: 2, mistake: :not_a_definition }
 }
 
+test "only a CR and then an LF are one line end together" {
+  (ends, line) = each(("\r", 2), ("\r\n", 2), ("\n\r", 3), ("\r\r\n", 3), ("\r\n\n", 3))
+  expect meaning("{ends}明 \r\n") == :refused(BadLine { line, mistake: :not_a_definition })
+}
+
 test "a component has one definition, which can't lead back to it" {
   expect parse("林 ⿰木木\n林 ⿱木木") fails BadLine { line: 2, mistake: :defined_twice('林') }
   expect parse("林 ⿰木林") fails BadLine { line: 1, mistake: :contains_itself('林') }
