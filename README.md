@@ -91,8 +91,8 @@ These are proved too:
 
 The proofs stop short of these, which are only tested:
 - Reading the options, opening the files that they name, and refusing a file that has two jobs.
-- Reading a table's lines into definitions, that putting those in order comes to an end, and that a
-  table with no mistake is accepted.
+- Reading a table's lines into definitions, whatever its line ends and spaces, that putting those in
+  order comes to an end, and that a table with no mistake is accepted.
 - Wording and printing the reports, including what each operator still needs, and where a refused
   book's code is. Writing the list's rows as text, and saving it.
 - The `encode` and `decode` commands.
@@ -103,9 +103,11 @@ The proofs assume that the book doesn't change while it's read. They don't rule 
 indexes and counters, and that a description is whole characters, are checked at run time.
 
 src/model.tests compares the book, the reports and the whole list with a slow model's, on generated
-books and tables. test/roles.py tries each assigned character against Unicode's own data, and
-test/largest.py runs the program at its limits.
+books and tables. src/components.tests types generated tables with mixed line ends and spaces.
+test/roles.py tries each assigned character against Unicode's own data, and test/largest.py runs the
+program at its limits.
 
 On one core, a 245 MB book with a description on every fifth line converts in about 0.25 s, and one
 of 20 million descriptions in about 2 s. Both take under 15 MB of memory, as does a 5 GB book. A
-dictionary with every entry full takes 140 MB, and a table of 217,000 of the longest forms 500 MB.
+dictionary with every entry full takes 140 MB, and a table of 217,000 of the longest forms 500 MB,
+or 1.4 GB if each is typed out in full.
