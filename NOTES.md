@@ -17,12 +17,24 @@ None.
    however the book is cut into pieces.
 8. A table means the same whichever line ends (LF, CR LF or CR) and spaces (ordinary or full-width)
    it was typed with.
+9. Through any number of editions, each made with the last one's list, a code never moves, leaves
+   the list or comes to stand for another form.
+10. Converting a converted book again, with its own list, the same table and the same `--max-codes`,
+    changes no byte of the book or the list.
+11. All that holds of a first edition holds of a later one, except that its list may have unused
+    rows.
 
 ## Other rules
-- Each run numbers its codes afresh, in the order that it meets their forms, so a list belongs to
-  the book that it was made with.
-- A book with plane 15 characters of its own, U+F0000 to U+FFFFD, is refused, since those are the
-  codes. `convert` stops with 2 at the first one.
+- A run without `--earlier` numbers its codes afresh, in the order that it meets their forms. With
+  it, new forms take the codes after the earlier list's last row, and `--max-codes` counts both.
+- Plane 15, U+F0000 to U+FFFFD, is the codes. A book may hold those of the earlier list, and each
+  counts as a use. `convert` stops with 2 at any other, even one that it has just given out.
+- An earlier row's code, form and "first typed as" never change. Its uses and first line are this
+  book's alone, and are 0 if it's unused. Its form is matched as today's table expands it.
+- An earlier list is refused with 2, before any output, at its first line that's malformed, out of
+  order or over `--max-codes`, or whose form today's table makes too long, different from its "first
+  typed as" or the same as another row's.
+- `--new` saves the list's header and just the rows that the run added.
 - A Han character that follows an omitted part is taken for that part.
 - The parts are README.md's ranges, whole, with their unassigned code points and noncharacters.
   Bopomofo and kana aren't parts, so a description that uses ㄅ or コ is reported as unfinished.
@@ -41,6 +53,7 @@ None.
   count from 0.
 - A run whose reports can't all be written, as to a full disk or a closed pipe, exits with 2.
 - The list is saved whole, after the last of the book is written. It can't be the same file as the
-  book, the table, the output or the reports.
+  book, the table, the output or the reports. It may be the earlier list.
+- `--new` is saved whole, and needs a file of its own, even if that doesn't exist yet.
 - Every command refuses to run if its output or its reports would go to a file that it reads. If
   it's the reports, it exits with 2 and says nothing. The output and the reports may share a file.
