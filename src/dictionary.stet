@@ -12,23 +12,43 @@ pub const max_codes = 65_534
 // The room in one entry. A character of 64 strokes takes about 256 bytes, stroke by stroke.
 pub const max_form_bytes = 1024
 
+pub const header = "code\tform\tuses\tfirst line\tfirst typed as"
+
 pub type Capacity = Int where 1 <= it <= max_codes
 
 pub fn is_code(character: Char) -> Bool { first_code <= Int(character) < first_code + max_codes }
 
 data Entry { uses: Int, first_line: Int, first_typed: List<u8> }
 
-// A form's code comes from its position in `entries`.
-pub type Dictionary { capacity: Capacity, entries: Map<List<u8>, Entry> }
-  claim @entries.size <= @capacity
+fn Entry.count_use(edit self, line: Int) {
+  if @uses == 0 { @first_line = line }
+  @uses += 1
+}
+
+// A form's code comes from its position in `entries`, and an earlier edition's rows come first.
+pub type Dictionary {
+  capacity: Capacity,
+  entries: Map<List<u8>, Entry>,       // by form, as today's table expands it
+  earlier_forms: List<List<u8>> = [],  // as the earlier list has them, and the next one will
+}
+  claim @earlier_forms.size <= @entries.size <= @capacity
+  claim every form in @earlier_forms { form.size <= max_form_bytes }
   claim every form, entry in @entries {
     form.size <= max_form_bytes and entry.first_typed.size <= max_form_bytes
   }
 
 // The list of characters to be drawn, as claims see it. A row's code comes from its position.
-pub spec data Listing { capacity: Capacity, rows: List<Row> = [] }
+pub spec data Listing {
+  capacity: Capacity,
+  rows: List<Row> = [],
+  earlier_forms: List<List<u8>> = [],
+}
 
 pub spec data Row { form: List<u8>, uses: Int, first_line: Int, first_typed: List<u8> }
+
+pub spec fn Row.used_on(self, line: Int) -> Row {
+  Row { ..self, uses: @uses + 1, first_line: if @uses == 0 { line } else { @first_line } }
+}
 
 pub spec fn Dictionary.listing(self) -> Listing {
   rows = @entries.entry_list().map(entry => Row {
@@ -38,7 +58,7 @@ pub spec fn Dictionary.listing(self) -> Listing {
     first_typed: entry.value.first_typed,
   })
 
-  Listing { capacity: @capacity, rows }
+  Listing { capacity: @capacity, rows, earlier_forms: @earlier_forms }
 }
 
 pub spec fn Listing.position(self, form: [u8]) -> Int? { @rows.find_where(row => row.form == form) }
@@ -52,7 +72,7 @@ pub spec fn Listing.code_for(self, form: [u8]) -> Char? {
 // changes.
 pub spec fn Listing.with_use(self, form: [u8], typed: [u8], line: Int) -> Listing {
   if @position(form) is some(at) {
-    Listing { ..self, rows: @rows.with_item_at(at, Row { ..@rows[at], uses: @rows[at].uses + 1 }) }
+    Listing { ..self, rows: @rows.with_item_at(at, @rows[at].used_on(line)) }
   } else if @rows.size < @capacity {
     Listing { ..self, rows: @rows + [Row { form, uses: 1, first_line: line, first_typed: typed }] }
   } else {
@@ -64,6 +84,20 @@ pub fn Dictionary.new(capacity: Capacity) -> Dictionary {
   claim result.capacity == capacity and result.entries.is_empty()
 
   Dictionary { capacity, entries: Map() }
+}
+
+// Why an earlier row can't have the next code.
+pub type Conflict = full | has_code(position: Int)
+
+// Gives the next code to a row of an earlier list, whose form today's table expands to `form`.
+pub fn Dictionary.add_earlier(edit self, form: [u8], listed_form: [u8], typed: [u8]) {
+  proved require form.size <= max_form_bytes and typed.size <= max_form_bytes
+  proved require listed_form.size <= max_form_bytes
+
+  if @entries.size == @capacity { fail Conflict.full }
+  if @entries.position(form) is some(position) { fail Conflict.has_code(position) }
+  @entries[form] = Entry { uses: 0, first_line: 0, first_typed: typed }
+  @earlier_forms.push(listed_form)
 }
 
 // Counts a use of a form and returns its code, or none if the form is new and there's no room.
@@ -85,7 +119,7 @@ pub fn Dictionary.resolve(edit self, form: [u8], typed: [u8], line: Int) -> Char
   claim every i in 0..old @entries.size { @entries.key_at(i) == (old @entries).key_at(i) }
 
   if @entries.position(form) is some(position) {
-    @entries.value_at(position).uses += 1
+    @entries.value_at(position).count_use(line)
     return code_at(position)
   }
 
@@ -104,14 +138,21 @@ fn code_at(position: Int) -> Char {
   Char.of(u32(first_code + position)) else panic("plane 15 holds only characters")
 }
 
+// A code as the list writes it.
+pub fn code_name(position: Int) -> Text {
+  require 0 <= position <= max_codes
+
+  "U+{(first_code + position).hex(5).upper_ascii()}"
+}
+
 // Passes each line of the list of characters to be drawn, which is a table with tabs.
 pub fn Dictionary.write_list<E>(self, add: fn([u8]) fails E) {
-  add("code\tform\tuses\tfirst line\tfirst typed as\n")
+  add("{header}\n")
   for position in 0..@entries.size {
-    code = Int(code_at(position)).hex(5).upper_ascii()
-    form = encoding.decode(@entries.key_at(position)) else panic("a form is whole characters")
+    listed_form = @earlier_forms.get(position) else @entries.key_at(position)
+    form = encoding.decode(listed_form) else panic("a form is whole characters")
     entry = @entries.value_at(position)
     typed = encoding.decode(entry.first_typed) else panic("a description is whole characters")
-    add("U+{code}\t{form}\t{entry.uses}\t{entry.first_line}\t{typed}\n")
+    add("{code_name(position)}\t{form}\t{entry.uses}\t{entry.first_line}\t{typed}\n")
   }
 }
