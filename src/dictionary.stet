@@ -86,6 +86,8 @@ pub fn Dictionary.new(capacity: Capacity) -> Dictionary {
   Dictionary { capacity, entries: Map() }
 }
 
+pub fn Dictionary.earlier_rows(self) -> Size { @earlier_forms.size }
+
 // Why an earlier row can't have the next code.
 pub type Conflict = full | has_code(position: Int)
 
