@@ -4,7 +4,7 @@ part proofs/converter
 
 import ./components { Components }
 import ./description { Progress, Tally, reach, starts_with_operator }
-import ./dictionary { Capacity, Dictionary, max_form_bytes }
+import ./dictionary { Dictionary, max_form_bytes }
 import ./encoding
 import ./prose
 import ./report { Place, Problem, Report }
@@ -51,12 +51,12 @@ spec fn note_of(report: Report) -> Note {
 
 spec fn spot_of(place: Place) -> Spot { Spot { line: place.line, offset: place.offset } }
 
-pub fn Converter.new(take known: Components, capacity: Capacity) -> Converter {
+pub fn Converter.new(take known: Components, take start: Dictionary) -> Converter {
   claim every book: List<u8> {
-    result.outcome(Output {}, book) == rules.converted(known, capacity, book)
+    result.outcome(Output {}, book) == rules.converted(known, start.listing(), book)
   }
 
-  Converter { components: known, dictionary: Dictionary(capacity) }
+  Converter { components: known, dictionary: start }
 }
 
 // Adds to `output` all that this piece settles. The book's last piece may be empty.

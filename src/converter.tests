@@ -1,7 +1,9 @@
+import ./dictionary { Capacity }
+
 const known = "林 ⿰木木\n森 ⿱木林"
 
 fn convert(book: [u8], piece_size: Int, capacity: Capacity = 99, table: Str = known) -> Output {
-  var converter = Converter(components.parse(table), capacity), output = Output {}
+  var converter = Converter(components.parse(table), Dictionary(capacity)), output = Output {}
   for piece in book.chunks(piece_size) {
     converter.feed(piece, false, edit output)
     expect converter.held.size <= 1024 + 3  // one description, and most of the next character

@@ -5,7 +5,8 @@ import io
 import system
 import ./components { BadLine, Components }
 import ./converter { CodeInBook, Converter, Output }
-import ./dictionary { Capacity, max_codes }
+import ./dictionary { Capacity, Dictionary, Listing, max_codes }
+import ./earlier { BadList, EarlierList }
 import ./rules
 import ./transcoder { Direction, Transcoder }
 
@@ -19,7 +20,8 @@ data Convert {
   book: cli.File?,                  // the book, in Zupu (default: standard input)
   list: cli.File,                   // where to save the list of characters to be drawn
   components: cli.File?,            // the table of known components, in UTF-8
-  max_codes: Capacity = max_codes,  // give out at most N codes
+  earlier: cli.File?,               // the last edition's list, whose codes are kept
+  max_codes: Capacity = max_codes,  // give out at most N codes, counting the earlier ones
 }
 
 data Transcode {
@@ -40,11 +42,19 @@ table Exit | code: u8 {
 type SharedFile = reports | output | list
 
 // Refuses a run that would write to an input, or save its list over anything else that it uses.
-fn check_files(input: cli.File?, table: cli.File? = none, list: cli.File? = none) {
+// The list may replace the earlier one.
+fn check_files(
+  input: cli.File?,
+  table: cli.File? = none,
+  earlier_list: cli.File? = none,
+  list: cli.File? = none,
+) {
   var in_use: List<Path> = [input?.path() else "/dev/stdin"]
   if table is some(file) { in_use.push(file.path()) }
-  if is_file_among("/dev/stderr", in_use) { fail SharedFile.reports }
-  if is_file_among("/dev/stdout", in_use) { fail SharedFile.output }
+  var inputs = copy in_use
+  if earlier_list is some(file) { inputs.push(file.path()) }
+  if is_file_among("/dev/stderr", inputs) { fail SharedFile.reports }
+  if is_file_among("/dev/stdout", inputs) { fail SharedFile.output }
 
   in_use.extend(["/dev/stdout", "/dev/stderr"])
   if list is some(file) and is_file_among(file.path(), in_use) { fail SharedFile.list }
@@ -63,28 +73,43 @@ spec fn is_table_for(options: Convert, known: Components) -> Bool {
   }
 }
 
+spec fn is_start_for(options: Convert, start: Dictionary) -> Bool {
+  if options.earlier is none {
+    start.listing() == Listing { capacity: options.max_codes }
+  } else {
+    start.listing().capacity == options.max_codes
+      and any read_earlier(_, _, _) returned found { identical(found, start) }
+  }
+}
+
 fn convert(options: Convert) -> Exit {
-  // The book is printed once, by the rules for the table and the number of codes that were given.
+  // The book is printed once, by the rules for the table, list and number of codes that were given.
   claim if succeeds {
     print_converted.calls.size == 1 and print_converted returned result
   }
 
   claim before print_converted(_, fresh) {
-    any Converter.new(table, _) returned _ {
-      is_table_for(options, table) and every book: List<u8> {
-        fresh.outcome(Output {}, book) == rules.converted(table, options.max_codes, book)
+    any Converter.new(table, start) returned _ {
+      is_table_for(options, table) and is_start_for(options, start) and every book: List<u8> {
+        fresh.outcome(Output {}, book) == rules.converted(table, start.listing(), book)
       }
     }
   }
 
-  check_files(options.book, options.components, options.list)
+  check_files(options.book, options.components, options.earlier, options.list)
   known = if options.components is some(file) {
     components.parse(io.read_text(file.path()))
   } else {
     Components()
   }
 
-  var converter = Converter(known, options.max_codes), exit = Exit.clean
+  first_rows = if options.earlier is some(file) {
+    read_earlier(file.path(), known, options.max_codes)
+  } else {
+    Dictionary(options.max_codes)
+  }
+
+  var converter = Converter(known, first_rows), exit = Exit.clean
 
   // The save begins first, so that a list that can't be written stops the run before any output.
   io.save_with(options.list.path(), add_to_list => {
@@ -93,6 +118,12 @@ fn convert(options: Convert) -> Exit {
   })
 
   exit
+}
+
+fn read_earlier(path: Path, known: Components, capacity: Capacity) -> Dictionary {
+  var list = EarlierList(capacity)
+  io.reader(path).each_line(text => list.add_lines(text, known))
+  list.finish()
 }
 
 fn print_converted(take input: io.Reader, edit converter: Converter) -> Exit {
@@ -203,6 +234,7 @@ fn main() -> u8 {
     message: Text = match failure {
       io.Error(error) => error.unquoted()
       BadLine(bad) => "components, {bad.message()}"
+      BadList(bad) => "earlier list, {bad.message()}"
       CodeInBook(code) =>
         "{code.place.describe()}: this is already a code, so convert the book as it was typed"
       SharedFile(:reports) => return Exit.failed.code  // A message would be written into the input.

@@ -148,8 +148,110 @@ test "the list can't replace an input" with scenarios {
   })
 }
 
+const earth = "U+F0000\t⿰口土\t4\t2\t⿰口土\n"
+const king = "U+F0001\t⿰王林\t1\t7\t⿰王林\n"
+const unused_rows = "U+F0000\t⿰口土\t0\t0\t⿰口土\nU+F0001\t⿰王林\t0\t0\t⿰王林\n"
+
+test "a name that's added near the start renumbers nothing" with scenarios {
+  with_tool(() => {
+    expect run_on("convert --list first", "⿰口土\n⿰王林").stdout == "\u{F0000}\n\u{F0001}"
+    expect run_on("convert --earlier first --list list --components known", "⿰口士⿰王⿰木木")
+      == CommandResult { stdout: "\u{F0002}\u{F0001}" }
+    expect read_file("list")
+      == header
+        + "U+F0000\t⿰口土\t0\t0\t⿰口土\n"
+        + "U+F0001\t⿰王林\t1\t1\t⿰王林\n"
+        + "U+F0002\t⿰口士\t1\t1\t⿰口士\n"
+  })
+}
+
+test "--max-codes counts the earlier rows, even unused ones" with scenarios {
+  with_tool(() => {
+    write_file("list", "{header}{earth}{king}")
+    expect run_on("convert --earlier list --list list --max-codes 2", "⿰口士") == CommandResult {
+      exit_code: 1,
+      stdout: "⿰口士",
+      stderr: "zupu: line 1, byte 0: ⿰口士 has no code: the dictionary is full\n",
+    }
+
+    expect run_on(
+      "convert --earlier list --list list --max-codes 1 --components known",
+      "Chen 17\n",
+    ) == failure("earlier list, line 3: there are more rows than --max-codes allows")
+    expect read_file("list") == "{header}{unused_rows}"
+  })
+}
+
+// Makes the next edition of a book that has no names in it.
+fn run_with_earlier(list: Str, options: Str = "--components known") -> CommandResult {
+  write_file("earlier", list)
+  run_on("convert --earlier earlier --list list {options}", "Chen 17\n")
+}
+
+test "an earlier list may have a byte order mark, empty lines and any line ends" with scenarios {
+  with_tool(() => {
+    for end in ["\n", "\r\n", "\r"] {
+      typed = "\u{FEFF}" + "\n{header}\n{earth}{king}".replace("\n", end)
+      for list in [typed[..], typed.trim_end()] {
+        expect run_with_earlier(list) == CommandResult { stdout: "Chen 17\n" }
+        expect read_file("list") == "{header}{unused_rows}"
+      }
+
+      expect run_with_earlier("{typed}\r\r\n{earth}")
+        == failure("earlier list, line 8: expected the code U+F0002")
+    }
+  })
+}
+
+test "an earlier list's variants and arrangements stay apart" with scenarios {
+  with_tool(() => {
+    list = header
+      + "U+F0000\t⿰王林\t0\t0\t⿰王林\n"
+      + "U+F0001\t⿰王林\u{E0100}\t2\t5\t⿰王林\u{E0100}\n"
+      + "U+F0002\t⿲王木木\t1\t6\t⿲王木木\n"
+    expect run_with_earlier(list) == CommandResult { stdout: "Chen 17\n" }
+    expect run_on(
+      "convert --earlier list --list list --components known",
+      "⿲王木木⿰王林\u{E0100}",
+    ) == CommandResult { stdout: "\u{F0002}\u{F0001}" }
+  })
+}
+
+test "an earlier list that's at fault stops the run before any output" with scenarios {
+  with_tool(() => {
+    expect run_with_earlier("{header}{earth}{king}U+F0002\t⿰王⿰木木\t1\t9\t⿰王⿰木木\n")
+      == failure("earlier list, line 4: by today's table, U+F0001 and U+F0002 have the same form")
+    expect run_with_earlier("{header}{earth}U+F0001\t⿰王⿰木木\t1\t7\t⿰王林\n", "") == failure(
+      "earlier list, line 3: by today's table, the form of U+F0001 isn't what it was first typed as"
+    )
+    expect run_with_earlier("{header}{earth}\nU+F0002\t⿰口士\t1\t3\t⿰口士\n", "")
+      == failure("earlier list, line 4: expected the code U+F0001")
+    long = "{"⿾".repeat(1021)}林"
+    expect run_with_earlier("{header}U+F0000\t{long}\t1\t1\t{long}")
+      == failure("earlier list, line 2: U+F0000 expands to more than 1024 bytes")
+    expect run_with_earlier("{header}U+F0000") == failure(
+      "earlier list, line 2: expected a code, a finished description, two whole numbers and a "
+        + "finished description, with tabs"
+    )
+    expect run_with_earlier("") == failure(
+      "earlier list, line 1: expected the header, with tabs: "
+        + "code, form, uses, first line, first typed as"
+    )
+    expect run_command("convert book --earlier lost --list lost")
+      == failure("lost: no such file or folder")
+    expect read_file("list") == "old" and read_file("lost") is none
+  })
+}
+
 test "whatever fails, the list is the old one or the new one" with scenarios {
   with_tool(() => check_all_or_nothing("convert book --list list"))
+}
+
+test "whatever fails, a list that's also the earlier one is never lost" with scenarios {
+  with_tool(() => {
+    write_file("list", "{header}{earth}")
+    check_all_or_nothing("convert book --earlier list --list list")
+  })
 }
 
 test "two runs at once leave one whole list" with scenarios {

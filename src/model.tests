@@ -3,6 +3,7 @@
 
 import ./components
 import ./converter { Converter, Output }
+import ./dictionary { Dictionary }
 import ./report { Place, Problem, Report }
 
 table Symbol | text: Str   | bytes: [u8]              | arity: Int {
@@ -219,7 +220,8 @@ test "the book, the reports and the list agree with the model's, however the boo
   for known in [trees, sound_table(proposals)] {
     symbols = passages.flat_map(passage => symbols_of(passage, known))
     book = as_bytes(symbols)
-    var real = Converter(components.parse(table_text(known)), capacity), output = Output {}, at = 0
+    var real = Converter(components.parse(table_text(known)), Dictionary(capacity))
+    var output = Output {}, at = 0
     for cut in cuts {
       piece = book[at..].first_items(cut)
       real.feed(piece, false, edit output)

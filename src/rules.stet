@@ -5,7 +5,7 @@ part proofs/rules
 
 import ./components { Components }
 import ./description { Tally, is_finished, reach, starts_with_operator }
-import ./dictionary { Capacity, Listing, Row, first_code, max_form_bytes }
+import ./dictionary { Listing, Row, first_code, max_form_bytes }
 import ./encoding { is_damage_next, reading, spelled }
 import ./prose { newlines_in }
 import ./shape { shape_of }
@@ -145,8 +145,9 @@ pub spec fn converted_from(known: Components, context: Context, book: [u8]) -> O
   Outcome { ..all, holds_code: first.is_code() or rest.holds_code }
 }
 
-pub spec fn converted(known: Components, capacity: Capacity, book: [u8]) -> Outcome {
-  converted_from(known, Context { listing: Listing { capacity } }, book)
+// `start` has the earlier edition's rows, if there was one.
+pub spec fn converted(known: Components, start: Listing, book: [u8]) -> Outcome {
+  converted_from(known, Context { listing: start }, book)
 }
 
 // The passages are the whole book, in order, and each one's spot is where it stands in the book.
@@ -178,12 +179,12 @@ pub proof fn passages_are_the_book(book: [u8]) {
 // whose expanded parts and arrangement are identical.
 pub proof fn one_form_has_one_code(
   known: Components,
-  capacity: Capacity,
+  start: Listing,
   book: [u8],
   a: Passage,
   b: Passage,
 ) {
-  spec listing = converted(known, capacity, book).listing
+  spec listing = converted(known, start, book).listing
 
   require passages(book, Spot {}).has(a), passages(book, Spot {}).has(b)
   require a.code(known, listing) is not none
@@ -199,19 +200,19 @@ pub proof fn one_form_has_one_code(
 
 // Rules 3 and 4: a passage comes out as it went in, unless it's an intact description whose form
 // is on the final list. Then it comes out as that row's code, wherever in the book it is.
-pub proof fn only_listed_forms_are_replaced(known: Components, capacity: Capacity, book: [u8]) {
-  spec outcome = converted(known, capacity, book)
+pub proof fn only_listed_forms_are_replaced(known: Components, start: Listing, book: [u8]) {
+  spec outcome = converted(known, start, book)
   claim outcome.book
     == passages(book, Spot {}).flat_map(passage => passage.output(known, outcome.listing))
   claim outcome.holds_code == passages(book, Spot {}).any(passage => passage.is_code())
 
-  output_follows_the_list(known, Context { listing: Listing { capacity } }, book, outcome.listing)
+  output_follows_the_list(known, Context { listing: start }, book, outcome.listing)
 }
 
 // Rule 3: each description that has no code is reported, once and in order, and no other is. One
 // that's intact and fits an entry only goes without a code if all of the codes are taken.
-pub proof fn what_is_kept_is_reported(known: Components, capacity: Capacity, book: [u8]) {
-  spec outcome = converted(known, capacity, book)
+pub proof fn what_is_kept_is_reported(known: Components, start: Listing, book: [u8]) {
+  spec outcome = converted(known, start, book)
   claim outcome.notes.filter(note => note.trouble is not :damaged)
     == passages(book, Spot {})
       .filter(
@@ -221,16 +222,16 @@ pub proof fn what_is_kept_is_reported(known: Components, capacity: Capacity, boo
   claim every passage in passages(book, Spot {}) {
     passage.form(known) is none
       or passage.code(known, outcome.listing) is not none
-      or outcome.listing.rows.size == capacity
+      or outcome.listing.rows.size == start.capacity
   }
 
-  notes_follow_the_list(known, Context { listing: Listing { capacity } }, book, outcome.listing)
+  notes_follow_the_list(known, Context { listing: start }, book, outcome.listing)
 }
 
 // Rule 5: no form is listed twice, and each row counts the descriptions that have its form, and
 // gives the line and the spelling of the first.
-pub proof fn the_list_is_exact(known: Components, capacity: Capacity, book: [u8], at: Int) {
-  spec listing = converted(known, capacity, book).listing
+pub proof fn the_list_is_exact(known: Components, start: Listing, book: [u8], at: Int) {
+  spec listing = converted(known, start, book).listing
 
   require 0 <= at < listing.rows.size
 
@@ -245,19 +246,19 @@ pub proof fn the_list_is_exact(known: Components, capacity: Capacity, book: [u8]
       first_typed: users[0].typed,
     }
 
-  no_form_is_repeated(known, Context { listing: Listing { capacity } }, book)
-  rows_count_their_users(known, Context { listing: Listing { capacity } }, book, row.form)
+  no_form_is_repeated(known, Context { listing: start }, book)
+  rows_count_their_users(known, Context { listing: start }, book, row.form)
 }
 
 // Rule 7: if the bytes after a name aren't a character, they may once have been its selector. So
 // whatever is on the list, the name comes out as typed, adds no row or use, and is reported.
 pub proof fn a_name_before_damage_is_kept(
   known: Components,
-  capacity: Capacity,
+  start: Listing,
   book: [u8],
   name: Passage,
 ) {
-  spec outcome = converted(known, capacity, book)
+  spec outcome = converted(known, start, book)
   spec end = name.spot.offset + name.typed.size
 
   require passages(book, Spot {}).has(name), name.kind is :description(_)
@@ -267,5 +268,5 @@ pub proof fn a_name_before_damage_is_kept(
   claim outcome.notes.any(note => note.spot == name.spot)
 
   passages_see_damage(book, Spot {})
-  what_is_kept_is_reported(known, capacity, book)
+  what_is_kept_is_reported(known, start, book)
 }
