@@ -12,7 +12,8 @@ import ./rules { Context, Note, Outcome, Spot, Trouble, converted_from }
 
 pub data Output { book: List<u8> = [], reports: List<Report> = [] }
 
-// The book already holds a code, which nobody could tell from one that this run gives out.
+// The book holds a code that isn't the earlier list's. Nobody could tell it from one that this run
+// gives out.
 pub data CodeInBook { place: Place }
 
 // A description that's too long to get a code. It's passed through as it arrives.
@@ -77,7 +78,7 @@ pub fn Converter.feed(edit self, piece: [u8], is_last: Bool, edit output: Output
 
   claim if fails {
     every rest: List<u8> {
-      (old self).outcome(old output, piece + rest).holds_code or (is_last and rest.size > 0)
+      (old self).outcome(old output, piece + rest).holds_stray_code or (is_last and rest.size > 0)
     }
   }
 
@@ -150,7 +151,10 @@ fn Converter.step_character(edit self, input: [u8], is_last: Bool, edit output: 
   proof converts_one_character(@components, @context(0), input, is_last)
   match encoding.read_first(input) {
     :character(character, width) => {
-      if dictionary.is_code(character) { fail CodeInBook { place: @place } }
+      if dictionary.is_code(character) and not @dictionary.reuse(character, @place.line) {
+        fail CodeInBook { place: @place }
+      }
+
       if character == '\n' { @place.line += 1 }
       output.book.extend(input[..width])
       width

@@ -68,11 +68,23 @@ pub spec fn Listing.code_for(self, form: [u8]) -> Char? {
   if position < max_codes { Char.of(u32(first_code + position)) } else { none }
 }
 
+// The row that a character stands for, if it's a code of the earlier list.
+pub spec fn Listing.earlier_row(self, character: Char) -> Int? {
+  at = Int(character) - first_code
+  if 0 <= at < @earlier_forms.size and at < @rows.size and at < max_codes { at } else { none }
+}
+
+pub spec fn Listing.with_use_at(self, at: Int, line: Int) -> Listing {
+  require 0 <= at < @rows.size
+
+  Listing { ..self, rows: @rows.with_item_at(at, @rows[at].used_on(line)) }
+}
+
 // A known form's uses go up by one, a new form gets a row if there's room, and nothing else
 // changes.
 pub spec fn Listing.with_use(self, form: [u8], typed: [u8], line: Int) -> Listing {
   if @position(form) is some(at) {
-    Listing { ..self, rows: @rows.with_item_at(at, @rows[at].used_on(line)) }
+    @with_use_at(at, line)
   } else if @rows.size < @capacity {
     Listing { ..self, rows: @rows + [Row { form, uses: 1, first_line: line, first_typed: typed }] }
   } else {
@@ -131,6 +143,19 @@ pub fn Dictionary.resolve(edit self, form: [u8], typed: [u8], line: Int) -> Char
     first_line: line,
     first_typed: typed,
   }))
+}
+
+// Counts a use of a code that the book already holds. Returns false unless it's the earlier list's.
+pub fn Dictionary.reuse(edit self, code: Char, line: Int) -> Bool {
+  claim match (old self).listing().earlier_row(code) {
+    some(at) => result and @listing() == (old self).listing().with_use_at(at, line)
+    none => not result and identical(self, old self)
+  }
+
+  position = Int(code) - first_code
+  if not (0 <= position < @earlier_forms.size) { return false }
+  @entries.value_at(position).count_use(line)
+  true
 }
 
 fn code_at(position: Int) -> Char {

@@ -137,7 +137,7 @@ fn print_converted(take input: io.Reader, edit converter: Converter) -> Exit {
       io.printed() == whole.book
         and converter.dictionary.listing() == whole.listing
         and result == if whole.notes.is_empty() { Exit.clean } else { Exit.reported }
-        and not whole.holds_code
+        and not whole.holds_stray_code
     }
   }
 
@@ -235,6 +235,8 @@ fn main() -> u8 {
       io.Error(error) => error.unquoted()
       BadLine(bad) => "components, {bad.message()}"
       BadList(bad) => "earlier list, {bad.message()}"
+      CodeInBook(code) if command is :convert(options) and options.earlier is not none =>
+        "{code.place.describe()}: this is already a code, but not one of the earlier list's"
       CodeInBook(code) =>
         "{code.place.describe()}: this is already a code, so convert the book as it was typed"
       SharedFile(:reports) => return Exit.failed.code  // A message would be written into the input.

@@ -165,6 +165,48 @@ test "a name that's added near the start renumbers nothing" with scenarios {
   })
 }
 
+test "a converted book can be corrected and converted again" with scenarios {
+  with_tool(() => {
+    write_file("list", "{header}{earth}{king}")
+    again = "convert --earlier list --list list --components known"
+    converted = "\u{F0002}，\u{F0001}\n\u{F0001}"
+    for book in ["⿰口士，\u{F0001}\n⿰王⿰木木", converted] {
+      expect run_on(again, book) == CommandResult { stdout: converted }
+      expect read_file("list")
+        == header
+          + "U+F0000\t⿰口土\t0\t0\t⿰口土\n"
+          + "U+F0001\t⿰王林\t2\t1\t⿰王林\n"
+          + "U+F0002\t⿰口士\t1\t1\t⿰口士\n"
+    }
+  })
+}
+
+test "an earlier code isn't a part" with scenarios {
+  with_tool(() => {
+    write_file("list", "{header}{earth}")
+    expect run_on("convert --earlier list --list list", "\n⿰王\u{F0000}") == CommandResult {
+      exit_code: 1,
+      stdout: "\n⿰王\u{F0000}",
+      stderr: "zupu: line 2, byte 1: ⿰王 is unfinished: ⿰ needs 1 more part\n",
+    }
+
+    expect read_file("list") == "{header}U+F0000\t⿰口土\t1\t2\t⿰口土\n"
+  })
+}
+
+test "any other code is refused, even one that the run has just given out" with scenarios {
+  with_tool(() => {
+    write_file("list", "{header}{earth}")
+    for code in ['\u{F0001}', '\u{F0002}', '\u{FFFFD}'] {
+      ended = run_on("convert --earlier list --list list", "⿰口士\u{F0000}{code}")
+      expect ended.exit_code == 2
+      expect ended.stderr
+        == "zupu: line 1, byte 11: this is already a code, but not one of the earlier list's\n"
+      expect read_file("list") == "{header}{earth}"
+    }
+  })
+}
+
 test "--max-codes counts the earlier rows, even unused ones" with scenarios {
   with_tool(() => {
     write_file("list", "{header}{earth}{king}")

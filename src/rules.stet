@@ -84,8 +84,15 @@ pub spec fn Passage.output(self, known: Components, listing: Listing) -> [u8] {
   if @code(known, listing) is some(code) { spelled(code) } else { @typed }
 }
 
-pub spec fn Passage.is_code(self) -> Bool {
-  @kind is :character(character) and '\u{F0000}' <= character <= '\u{FFFFD}'
+// The row that a passage stands for, if it's a code of the earlier list.
+pub spec fn Passage.earlier_row(self, listing: Listing) -> Int? {
+  if @kind is :character(character) { listing.earlier_row(character) } else { none }
+}
+
+pub spec fn Passage.is_stray_code(self, listing: Listing) -> Bool {
+  @kind is :character(character)
+    and '\u{F0000}' <= character <= '\u{FFFFD}'
+    and @earlier_row(listing) is none
 }
 
 // Why a description has no code.
@@ -102,6 +109,7 @@ pub spec fn Context.after(self, known: Components, passage: Passage) -> Context 
   spot = @spot.past(passage.typed)
   listing = match passage.form(known) {
     some(form) => @listing.with_use(form, passage.typed, passage.spot.line)
+    none if passage.earlier_row(@listing) is some(at) => @listing.with_use_at(at, passage.spot.line)
     none => @listing
   }
 
@@ -122,12 +130,13 @@ pub spec fn Context.notes_on(self, known: Components, passage: Passage) -> [Note
   }
 }
 
-// A book that holds a code is refused, and then the other fields don't matter.
+// A book that holds a code that isn't the earlier list's is refused, and then the other fields
+// don't matter.
 pub spec data Outcome {
   listing: Listing,
   book: List<u8> = [],
   notes: List<Note> = [],
-  holds_code: Bool = false,
+  holds_stray_code: Bool = false,
 }
 
 pub spec fn Outcome.following(self, book: [u8], notes: [Note]) -> Outcome {
@@ -142,7 +151,7 @@ pub spec fn converted_from(known: Components, context: Context, book: [u8]) -> O
   next = context.after(known, first)
   rest = converted_from(known, next, book[first.typed.size..])
   all = rest.following(first.output(known, next.listing), context.notes_on(known, first))
-  Outcome { ..all, holds_code: first.is_code() or rest.holds_code }
+  Outcome { ..all, holds_stray_code: first.is_stray_code(context.listing) or rest.holds_stray_code }
 }
 
 // `start` has the earlier edition's rows, if there was one.
@@ -204,7 +213,8 @@ pub proof fn only_listed_forms_are_replaced(known: Components, start: Listing, b
   spec outcome = converted(known, start, book)
   claim outcome.book
     == passages(book, Spot {}).flat_map(passage => passage.output(known, outcome.listing))
-  claim outcome.holds_code == passages(book, Spot {}).any(passage => passage.is_code())
+  claim outcome.holds_stray_code
+    == passages(book, Spot {}).any(passage => passage.is_stray_code(start))
 
   output_follows_the_list(known, Context { listing: start }, book, outcome.listing)
 }

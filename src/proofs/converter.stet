@@ -87,7 +87,7 @@ spec fn is_step(
 }
 
 spec fn Converter.is_bound_to_refuse(self, input: [u8]) -> Bool {
-  every rest: List<u8> { @remaining(0, input + rest).holds_code }
+  every rest: List<u8> { @remaining(0, input + rest).holds_stray_code }
 }
 
 proof fn passes_prose(known: Components, context: Context, run: [u8], rest: [u8]) {
@@ -153,7 +153,9 @@ proof fn converts_one_character(known: Components, context: Context, input: [u8]
   }
 
   claim if found is :character(character, _) and dictionary.is_code(character) {
-    every rest: List<u8> { converted_from(known, context, input + rest).holds_code }
+    every rest: List<u8> {
+      converted_from(known, context, input + rest).holds_stray_code
+    }
   }
 
   claim if found is :damaged or (found is :cut_off and is_last and input.size > 0) {

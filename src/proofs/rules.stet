@@ -89,7 +89,8 @@ proof fn output_follows_the_list(known: Components, context: Context, book: [u8]
 
   claim outcome.book
     == passages(book, context.spot).flat_map(passage => passage.output(known, last))
-  claim outcome.holds_code == passages(book, context.spot).any(passage => passage.is_code())
+  claim outcome.holds_stray_code
+    == passages(book, context.spot).any(passage => passage.is_stray_code(context.listing))
 
   if book.size > 0 {
     first = first_passage(book, context.spot)
