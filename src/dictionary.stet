@@ -173,9 +173,16 @@ pub fn code_name(position: Int) -> Text {
 }
 
 // Passes each line of the list of characters to be drawn, which is a table with tabs.
-pub fn Dictionary.write_list<E>(self, add: fn([u8]) fails E) {
+pub fn Dictionary.write_list<E>(self, add: fn([u8]) fails E) { @write_rows(0, add) }
+
+// The same, with only the rows that this run added.
+pub fn Dictionary.write_new_rows<E>(self, add: fn([u8]) fails E) {
+  @write_rows(@earlier_rows(), add)
+}
+
+fn Dictionary.write_rows<E>(self, first: Size, add: fn([u8]) fails E) {
   add("{header}\n")
-  for position in 0..@entries.size {
+  for position in first..@entries.size {
     listed_form = @earlier_forms.get(position) else @entries.key_at(position)
     form = encoding.decode(listed_form) else panic("a form is whole characters")
     entry = @entries.value_at(position)

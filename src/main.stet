@@ -1,6 +1,7 @@
 // The command line, and all of the program's reading and writing.
 
 import cli
+import file_details
 import io
 import system
 import ./components { BadLine, Components }
@@ -17,10 +18,11 @@ type Command =
   | decode(Transcode)  // turn Zupu into UTF-8
 
 data Convert {
-  book: cli.File?,                  // the book, in Zupu (default: standard input)
-  list: cli.File,                   // where to save the list of characters to be drawn
-  components: cli.File?,            // the table of known components, in UTF-8
-  earlier: cli.File?,               // the last edition's list, whose codes are kept
+  book: cli.File?,  // the book, in Zupu (default: standard input)
+  list: cli.File,  // where to save the list of characters to be drawn
+  components: cli.File?,  // the table of known components, in UTF-8
+  earlier: cli.File?,  // the last edition's list, whose codes are kept
+  new: cli.File?,  // where to save a list of just the characters that this run adds
   max_codes: Capacity = max_codes,  // give out at most N codes, counting the earlier ones
 }
 
@@ -39,15 +41,16 @@ table Exit | code: u8 {
 }
 
 // Which of a run's results would go to a file that has another job.
-type SharedFile = reports | output | list
+type SharedFile = reports | output | list | new
 
-// Refuses a run that would write to an input, or save its list over anything else that it uses.
-// The list may replace the earlier one.
+// Refuses a run that would write to an input, or save a list over anything else that it uses.
+// Only `list` may replace the earlier one.
 fn check_files(
   input: cli.File?,
   table: cli.File? = none,
   earlier_list: cli.File? = none,
   list: cli.File? = none,
+  new: cli.File? = none,
 ) {
   var in_use: List<Path> = [input?.path() else "/dev/stdin"]
   if table is some(file) { in_use.push(file.path()) }
@@ -58,6 +61,19 @@ fn check_files(
 
   in_use.extend(["/dev/stdout", "/dev/stderr"])
   if list is some(file) and is_file_among(file.path(), in_use) { fail SharedFile.list }
+
+  if new is some(file) {
+    // A save follows a link even to a file that isn't there yet.
+    target = file_details.resolve_link(file.path())
+    if list is some(other) { in_use.push(file_details.resolve_link(other.path())) }
+    if (inputs + in_use).any(other => is_one_file(target, other)) { fail SharedFile.new }
+  }
+}
+
+// Whether the paths name one file, which needn't exist yet.
+fn is_one_file(a: Path, b: Path) -> Bool {
+  if io.stat(a) is some(found) and found.kind != :file { return false }
+  (io.is_within(a, b) and io.is_within(b, a)) or io.is_same_file(a, b)
 }
 
 // A terminal, a socket or /dev/null can do several jobs at once.
@@ -96,7 +112,7 @@ fn convert(options: Convert) -> Exit {
     }
   }
 
-  check_files(options.book, options.components, options.earlier, options.list)
+  check_files(options.book, options.components, options.earlier, options.list, options.new)
   known = if options.components is some(file) {
     components.parse(io.read_text(file.path()))
   } else {
@@ -111,13 +127,23 @@ fn convert(options: Convert) -> Exit {
 
   var converter = Converter(known, first_rows), exit = Exit.clean
 
-  // The save begins first, so that a list that can't be written stops the run before any output.
-  io.save_with(options.list.path(), add_to_list => {
+  // The saves begin first, so that a file that can't be written stops the run before any output.
+  // The list's ends last, so that it stays as it was if the new rows can't be saved.
+  io.save_with(options.list.path(), add_to_list => save_if_named(options.new, add_to_new => {
     exit = print_converted(io.reader_or_stdin(options.book?.path()), edit converter)
     converter.dictionary.write_list(add_to_list)
-  })
+    if options.new is not none { converter.dictionary.write_new_rows(add_to_new) }
+  }))
 
   exit
+}
+
+fn save_if_named<E>(file: cli.File?, fill: fn(fn([u8]) fails io.Error) fails E | io.Error) {
+  if file is some(named) {
+    io.save_with(named.path(), fill)
+  } else {
+    fill(_ => {})
+  }
 }
 
 fn read_earlier(path: Path, known: Components, capacity: Capacity) -> Dictionary {
@@ -242,6 +268,7 @@ fn main() -> u8 {
       SharedFile(:reports) => return Exit.failed.code  // A message would be written into the input.
       SharedFile(:output) => "the output needs a file of its own"
       SharedFile(:list) => "--list needs a file of its own"
+      SharedFile(:new) => "--new needs a file of its own"
     }
 
     return io.report(Exit.failed.code, "zupu: {system.unquoted_line(message)}")

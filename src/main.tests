@@ -168,15 +168,14 @@ test "a name that's added near the start renumbers nothing" with scenarios {
 test "a converted book can be corrected and converted again" with scenarios {
   with_tool(() => {
     write_file("list", "{header}{earth}{king}")
-    again = "convert --earlier list --list list --components known"
+    again = "convert --earlier list --list list --new new --components known"
+    added = "U+F0002\t⿰口士\t1\t1\t⿰口士\n"
     converted = "\u{F0002}，\u{F0001}\n\u{F0001}"
-    for book in ["⿰口士，\u{F0001}\n⿰王⿰木木", converted] {
+    for (book, new_rows) in [("⿰口士，\u{F0001}\n⿰王⿰木木", added), (converted, "")] {
       expect run_on(again, book) == CommandResult { stdout: converted }
+      expect read_file("new") == header + new_rows
       expect read_file("list")
-        == header
-          + "U+F0000\t⿰口土\t0\t0\t⿰口土\n"
-          + "U+F0001\t⿰王林\t2\t1\t⿰王林\n"
-          + "U+F0002\t⿰口士\t1\t1\t⿰口士\n"
+        == header + "U+F0000\t⿰口土\t0\t0\t⿰口土\n" + "U+F0001\t⿰王林\t2\t1\t⿰王林\n" + added
     }
   })
 }
@@ -282,6 +281,71 @@ test "an earlier list that's at fault stops the run before any output" with scen
     expect run_command("convert book --earlier lost --list lost")
       == failure("lost: no such file or folder")
     expect read_file("list") == "old" and read_file("lost") is none
+  })
+}
+
+test "--new has just the header if nothing was added" with scenarios {
+  with_tool(() => {
+    write_file("list", "\u{FEFF}{header}{earth}{king}".replace("\n", "\r\n").trim_end())
+    expect run_on(
+      "convert --earlier list --list list --new new --max-codes 2 --components known",
+      "Chen 17\n",
+    ) == CommandResult { stdout: "Chen 17\n" }
+    expect run_on("encode new") == CommandResult { stdout: header }
+  })
+}
+
+test "every row of a first edition is new" with scenarios {
+  with_tool(() => {
+    expect run_on("convert book --list list --new new --components known").exit_code == 0
+    expect read_file("new") == "{header}U+F0000\t⿱⿰木木火\t2\t2\t⿱林火\n"
+    expect read_file("new") == read_file("list")
+  })
+}
+
+test "--new needs a file of its own, even if that doesn't exist yet" with scenarios {
+  with_tool(() => {
+    write_file("list", header)
+    for new in ["./draw", "book", "known", "list"] {
+      expect run_command("convert book --components known --earlier list --list draw --new {new}")
+        == failure("--new needs a file of its own")
+    }
+
+    expect run_on("convert --list draw --new ./draw", "Chen 17\n")
+      == failure("--new needs a file of its own")
+    expect read_file("draw") is none
+  })
+}
+
+test "a run that fails saves neither list" with scenarios {
+  with_tool(() => {
+    write_file("list", "{header}{earth}")
+    write_file("new", "old")
+    again = "convert --earlier list --list list"
+    expect run_on("{again} --new new", "⿰口士\u{F0001}").exit_code == 2
+    expect run_command("{again} book --new lost/new") == failure("lost/new: no such file or folder")
+    expect read_file("list") == "{header}{earth}" and read_file("new") == "old"
+  })
+}
+
+// Otherwise the next run would take those rows for earlier ones, and nobody would draw them.
+test "whatever fails, the list has no added row until --new does" with scenarios {
+  with_tool(() => {
+    added = "U+F0001\t⿱⿰木木火\t2\t2\t⿱林火\n"
+    write_file("list", "{header}{earth}")
+    write_file("new", "old")
+    var exit_code: Int? = none
+    simulate(() => {
+      exit_code = start_command(
+        "convert book --earlier list --list list --new new --components known"
+      ).wait_for_exit(1m)
+    })
+
+    expect read_file("new") == "old" or read_file("new") == "{header}{added}"
+    if exit_code == 0 or read_file("list") != "{header}{earth}" {
+      expect read_file("list") == "{header}U+F0000\t⿰口土\t0\t0\t⿰口土\n{added}"
+      expect read_file("new") == "{header}{added}"
+    }
   })
 }
 

@@ -24,3 +24,17 @@ echo old > list
 cat book | "$PROGRAM" convert --list list | cmp - converted
 grep -q '⿰木木' list
 "$PROGRAM" convert book --list /dev/null > /dev/null
+
+# --new can't be the list under another name, even before either exists.
+mkdir folder
+ln -s folder same_folder
+ln -s ../unsaved folder/link
+ln -s folder/link chain
+refused convert book --list folder/unsaved --new same_folder/unsaved
+refused convert book --list unsaved --new chain
+refused convert book --list chain --new unsaved
+test ! -e unsaved
+test ! -e folder/unsaved
+"$PROGRAM" convert book --list /dev/null --new /dev/null > /dev/null
+"$PROGRAM" convert book --list list --new chain > /dev/null
+cmp list unsaved

@@ -11,12 +11,15 @@ from support import PROGRAM, zupu
 BEFORE = {
     "book": zupu("⿰王林，⿰王") + b"\xFF",
     "table": "林 ⿰木木".encode(),
+    "earlier": "code\tform\tuses\tfirst line\tfirst typed as\n".encode(),
     "list": b"the old list",
+    "new": b"the old new rows",
     "output": b"",
     "reports": b"",
 }
 JOBS = {
-    "convert --components table --list list": list(BEFORE),
+    "convert --components table --list list": ["book", "table", "list", "output", "reports"],
+    "convert --components table --earlier earlier --list list --new new": list(BEFORE),
     "encode": ["book", "output", "reports"],
     "decode": ["book", "output", "reports"],
 }
@@ -40,9 +43,12 @@ def run_sharing(command, is_book_named, sharers, link):
     return exit_code, {job for job in BEFORE if Path(job).read_bytes() != before[job]}
 
 
-def expected(jobs, sharers):
-    """Only the output and the reports may share, as after 2>&1. An input is never changed."""
-    inputs = {"book", "table"}
+def expected(jobs, sharers, link):
+    """Only the output and the reports may share, as after 2>&1. An input is never changed,
+    except that the list may replace the earlier one."""
+    inputs = {"book", "table", "earlier"}
+    if sharers == {"earlier", "list"}:
+        return 1, jobs - inputs | ({"earlier"} if link is os.symlink else set())
     if len(sharers) == 1 or sharers == {"output", "reports"}:
         return 1, jobs - inputs
     if "reports" not in sharers:
@@ -54,4 +60,5 @@ for command, jobs in JOBS.items():
     groups = [group for count in range(len(jobs)) for group in combinations(jobs, count + 1)]
     for is_book_named, sharers, link in product([True, False], groups, [os.link, os.symlink]):
         ended = run_sharing(command, is_book_named, sharers, link)
-        assert ended == expected(set(jobs), set(sharers)), (command, is_book_named, sharers, ended)
+        case = (command, is_book_named, sharers, ended)
+        assert ended == expected(set(jobs), set(sharers), link), case
