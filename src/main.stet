@@ -72,8 +72,8 @@ fn check_files(
 
 // Whether the paths name one file, which needn't exist yet.
 fn is_one_file(a: Path, b: Path) -> Bool {
-  if io.stat(a) is some(found) and found.kind != :file { return false }
-  (io.is_within(a, b) and io.is_within(b, a)) or io.is_same_file(a, b)
+  if io.exists(a) or io.exists(b) { return is_file_among(a, [b]) }
+  io.is_within(a, b) and io.is_within(b, a)
 }
 
 // A terminal, a socket or /dev/null can do several jobs at once.

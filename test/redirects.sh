@@ -38,3 +38,6 @@ test ! -e folder/unsaved
 "$PROGRAM" convert book --list /dev/null --new /dev/null > /dev/null
 "$PROGRAM" convert book --list list --new chain > /dev/null
 cmp list unsaved
+
+# An input may be a pipe that has a name, as it is after <(...).
+cat book | "$PROGRAM" convert /dev/fd/3 --list list --new new 3<&0 < /dev/null | cmp - converted
