@@ -54,6 +54,8 @@ None.
 - A run whose reports can't all be written, as to a full disk or a closed pipe, exits with 2.
 - The list is saved whole, after the last of the book is written. It can't be the same file as the
   book, the table, the output or the reports. It may be the earlier list.
+- A run with `--earlier` stops with 2, before any output, if another such run is replacing the same
+  `--list` file. On a disk that has no locks, that goes unnoticed.
 - `--new` is saved whole, and needs a file of its own, even if that doesn't exist yet.
 - Every command refuses to run if its output or its reports would go to a file that it reads. If
   it's the reports, it exits with 2 and says nothing. The output and the reports may share a file.

@@ -81,6 +81,26 @@ fn is_file_among(path: Path, others: [Path]) -> Bool {
   io.stat(path)?.kind == :file and others.any(other => io.is_same_file(path, other))
 }
 
+// Two runs that added to one list at once would give the same code to different forms.
+data ListInUse {}
+
+// Keeps other later editions from this list until the result is dropped.
+fn lock_list(path: Path) -> io.File? {
+  if io.stat(path)?.kind != :file { return none }
+  file = io.open_to_write(path, create: false)
+
+  // The byte is far past the end, since some disks don't let a locked one be read.
+  match Disk.lock(file.handle, 1 << 62, 1, :exclusive) {
+    :done | :failed(:unsupported) => {}
+    :failed(:busy) => fail ListInUse {}
+    :failed(reason) => fail file.error(reason)
+  }
+
+  // A run that has only just finished has put another file in this one's place.
+  if io.stat(path) != file.stat() { fail ListInUse {} }
+  file
+}
+
 spec fn is_table_for(options: Convert, known: Components) -> Bool {
   if options.components is none {
     every character: Char { known.known_form(character) is none }
@@ -119,6 +139,7 @@ fn convert(options: Convert) -> Exit {
     Components()
   }
 
+  _lock = if options.earlier is none { none } else { lock_list(options.list.path()) }
   first_rows = if options.earlier is some(file) {
     read_earlier(file.path(), known, options.max_codes)
   } else {
@@ -265,6 +286,7 @@ fn main() -> u8 {
         "{code.place.describe()}: this is already a code, but not one of the earlier list's"
       CodeInBook(code) =>
         "{code.place.describe()}: this is already a code, so convert the book as it was typed"
+      ListInUse(_) => "another run is making an edition with this --list"
       SharedFile(:reports) => return Exit.failed.code  // A message would be written into the input.
       SharedFile(:output) => "the output needs a file of its own"
       SharedFile(:list) => "--list needs a file of its own"

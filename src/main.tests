@@ -366,6 +366,32 @@ test "two runs at once leave one whole list" with scenarios {
   })
 }
 
+test "two editions at once never give one code to two forms" with scenarios {
+  with_tool(() => {
+    write_file("list", "{header}{earth}")
+    write_file("other", encoding.encode("⿰口士"))
+    check_concurrent(
+      "convert book --earlier list --list list",
+      "convert other --earlier list --list list",
+      busy: ["another run"],
+    )
+  })
+}
+
+test "a list is in use until its edition has ended, however that ends" with scenarios {
+  with_tool(() => {
+    write_file("list", "{header}{earth}")
+    again = "convert --earlier list --list list"
+    first = start_command(again)
+    first.type_bytes(encoding.encode("⿰口士，"))
+    expect becomes_true(1s, () => first.stdout_bytes() == encoding.encode("\u{F0001}，"))
+    expect run_on(again, "⿰王林") == failure("another run is making an edition with this --list")
+    first.signal(:kill)
+    _ = first.wait_for_exit(1m)
+    expect run_on(again, "⿰王林") == CommandResult { stdout: "\u{F0001}" }
+  })
+}
+
 test "encode and decode carry text to and from UTF-8" with scenarios {
   with_tool(() => {
     expect run_on("encode known") == CommandResult { stdout: "林 ⿰木木" }
