@@ -2,8 +2,9 @@
 // symbols, parses it by recursion, and calls none of the program's code.
 
 import ./components
-import ./converter { Converter, Output }
+import ./converter { CodeInBook, Converter, Output }
 import ./dictionary { Dictionary }
+import ./earlier { BadList, EarlierList }
 import ./report { Place, Problem, Report }
 
 table Symbol | text: Str   | bytes: [u8]              | arity: Int {
@@ -22,9 +23,13 @@ table Symbol | text: Str   | bytes: [u8]              | arity: Int {
   newline    | "\n"        | [0x0A]                   | 0
   garbage    | ""          | [0x9F, 0xFF]             | 0
   torn       | ""          | [0xA6, 0xDC]             | 0
+  code_0     | "\u{F0000}" | [0xB3, 0xE0, 0xC0, 0xC0] | 0
+  code_1     | "\u{F0001}" | [0xB3, 0xE0, 0xC0, 0xC1] | 0
+  code_2     | "\u{F0002}" | [0xB3, 0xE0, 0xC0, 0xC2] | 0
 }
 
 const parts = [Symbol.tree, :wood, :forest, :rare, :dot]
+const codes = [Symbol.code_0, :code_1, :code_2]
 
 data Definition { component: Symbol, body: List<Symbol> }
 
@@ -84,22 +89,46 @@ fn is_sound(known: [Definition]) -> Bool {
   forms.all(form => size_of(form) <= 1024 and forms.count(other => other == form) == 1)
 }
 
-// A place in the book where a description was replaced by a code.
-data Use { form: Text, typed: Text, line: Int }
+// What never changes about a row of the list. Its code comes from its position.
+data Row { form: Text, typed: Text }
 
-fn list_of(forms: [Text], coded: [Use]) -> Text {
-  var list = "code\tform\tuses\tfirst line\tfirst typed as\n"
+fn expanded(text: Str, known: [Definition]) -> Text {
+  symbols = text.char_list()
+    .filter_map(character => Symbol.all.first_where(symbol => symbol.text == "{character}"))
+  parse_part(symbols, 0, known).form
+}
+
+// The line of the first row for which an earlier list is refused.
+fn faulty_line(rows: [Row], known: [Definition], capacity: Int) -> Int? {
+  forms = rows.map(row => expanded(row.form, known))
   for number, form in forms {
-    own = coded.filter(use => use.form == form)
-    list.add("U+F000{number}\t{form}\t{own.size}\t{own[0].line}\t{own[0].typed}\n")
+    is_lost = size_of(form) > 1024 or form != expanded(rows[number].typed, known)
+    if is_lost or number >= capacity or forms[..number].has(form) { return number + 2 }
+  }
+
+  none
+}
+
+// A place in the converted book that has a code.
+data Use { number: Int, line: Int }
+
+fn list_of(rows: [Row], coded: [Use], first: Int) -> Text {
+  var list = "code\tform\tuses\tfirst line\tfirst typed as\n"
+  for number in first..rows.size {
+    own = coded.filter(use => use.number == number)
+    Row { form, typed } = rows[number]
+    list.add("U+F000{number}\t{form}\t{own.size}\t{own.first()?.line else 0}\t{typed}\n")
   }
 
   list
 }
 
-// Returns the converted book with its reports, and the list.
-fn model(book: [Symbol], known: [Definition], capacity: Int) -> (Output, Text) {
-  var output = Output {}, forms = List<Text>(), coded = List<Use>()
+data Edition { output: Output, list: Text, new_list: Text }
+
+// `rows` begins as the earlier list's, and the book has no codes but theirs.
+fn model(book: [Symbol], known: [Definition], capacity: Int, edit rows: List<Row>) -> Edition {
+  first_new = rows.size
+  var output = Output {}, forms = rows.map(row => expanded(row.form, known)), coded = List<Use>()
   var at = 0, place = Place { line: 1, offset: 0 }
   while at < book.size {
     var end = at + 1, problem: Problem? = none, number: Int? = none
@@ -114,14 +143,16 @@ fn model(book: [Symbol], known: [Definition], capacity: Int) -> (Output, Text) {
       } else if book.get(end) is some(:garbage | :torn) {
         problem = :damage_follows(typed)
       } else {
-        if forms.size < capacity and not forms.has(parsed.form) { forms.push(parsed.form) }
-        number = forms.find(parsed.form)
-        if number is none {
-          problem = :dictionary_full(typed)
-        } else {
-          coded.push(Use { form: parsed.form, typed, line: place.line })
+        if forms.size < capacity and not forms.has(parsed.form) {
+          forms.push(parsed.form)
+          rows.push(Row { form: parsed.form, typed })
         }
+
+        number = forms.find(parsed.form)
+        if number is none { problem = :dictionary_full(typed) }
       }
+    } else if codes.has(book[at]) {
+      number = codes.find(book[at])
     } else if book[at] is :garbage | :torn {
       while book.get(end) is some(:garbage | :torn) { end += 1 }
       problem = :damaged
@@ -129,13 +160,14 @@ fn model(book: [Symbol], known: [Definition], capacity: Int) -> (Output, Text) {
 
     bytes = as_bytes(book[at..end])
     output.book += if number is some(n) { [0xB3, 0xE0, 0xC0, u8(0xC0 + n)] } else { bytes }
+    if number is some(n) { coded.push(Use { number: n, line: place.line }) }
     if problem is some(found) { output.reports.push(Report { place, problem: found }) }
     place.line += Int(book[at] == :newline)
     place.offset += bytes.size
     at = end
   }
 
-  (output, list_of(forms, coded))
+  Edition { output, list: list_of(rows, coded, 0), new_list: list_of(rows, coded, first_new) }
 }
 
 type PartIndex = Int where 0 <= it < 5
@@ -188,7 +220,8 @@ test "a table is accepted exactly when the model finds no mistake in it" (
 }
 
 // Random symbols seldom repeat a form, make a long one, or go far without an operator.
-type Passage = one(Symbol) | name(Symbol) | spelled_out(PartIndex) | mirrors(u8) | prose(u8)
+type Passage = one(Typed) | name(Typed) | spelled_out(PartIndex) | mirrors(u8) | prose(u8)
+type Typed = Symbol where it is not :code_0 | :code_1 | :code_2
 type Passages = List<Passage> where it.size <= 30
 type Capacity = Int where 1 <= it <= 8
 
@@ -211,6 +244,29 @@ const trees: List<Definition> = [
   Definition { component: :wood, body: [:beside, :tree, :tree] },
 ]
 
+fn convert(book: [u8], known: [Definition], capacity: Capacity, last: Str?, cuts: [u8]) -> Edition {
+  table = components.parse(table_text(known))
+  var start = Dictionary(capacity)
+  if last is some(text) {
+    var reading = EarlierList(capacity)
+    for line in text.lines() { reading.add_lines(line, table) }
+    start = reading.finish()
+  }
+
+  var real = Converter(table, start), output = Output {}, at = 0
+  for cut in cuts {
+    piece = book[at..].first_items(cut)
+    real.feed(piece, false, edit output)
+    at += piece.size
+  }
+
+  real.feed(book[at..], true, edit output)
+  var list = List<u8>(), new_list = List<u8>()
+  real.dictionary.write_list(line => list.extend(line))
+  real.dictionary.write_new_rows(line => new_list.extend(line))
+  Edition { output, list: list.utf8_lossy(), new_list: new_list.utf8_lossy() }
+}
+
 test "the book, the reports and the list agree with the model's, however the book is cut" (
   passages: Passages,
   proposals: Proposals,
@@ -219,18 +275,68 @@ test "the book, the reports and the list agree with the model's, however the boo
 ) {
   for known in [trees, sound_table(proposals)] {
     symbols = passages.flat_map(passage => symbols_of(passage, known))
-    book = as_bytes(symbols)
-    var real = Converter(components.parse(table_text(known)), Dictionary(capacity))
-    var output = Output {}, at = 0
-    for cut in cuts {
-      piece = book[at..].first_items(cut)
-      real.feed(piece, false, edit output)
-      at += piece.size
-    }
+    var rows = List<Row>()
+    expect convert(as_bytes(symbols), known, capacity, none, cuts)
+      == model(symbols, known, capacity, edit rows)
+  }
+}
 
-    real.feed(book[at..], true, edit output)
-    var list = List<u8>()
-    real.dictionary.write_list(line => list.extend(line))
-    expect (output, list.utf8_lossy()) == model(symbols, known, capacity)
+type CodeIndex = Int where 0 <= it < 3
+
+// A corrected book, which has codes put in anywhere, and how much of the table it's converted with.
+data Correction {
+  passages: Passages,
+  codes: [(u8, CodeIndex); 3],
+  may_have_stray_codes: Bool,
+  table_size: PartIndex,
+  capacity: Capacity,
+}
+
+type Corrections = List<Correction> where it.size <= 5
+
+fn Correction.book(self, table: [Definition], listed: Int) -> List<Symbol> {
+  var symbols = @passages.flat_map(passage => symbols_of(passage, table))
+  for (at, number) in @codes {
+    if number < listed or (@may_have_stray_codes and number == listed) {
+      symbols.insert(at % (symbols.size + 1), codes[number])
+    }
+  }
+
+  symbols
+}
+
+// Each row's code, form and first spelling.
+fn lasting_fields(list: Str) -> List<Text> {
+  list.lines().map(line => {
+    fields = line.split('\t').list()
+    "{fields[0]} {fields[1]} {fields[4]}"
+  })
+}
+
+test "each edition agrees with the model's, keeps the last one's codes, and converts to itself" (
+  corrections: Corrections,
+  proposals: Proposals,
+  cuts: List<u8>,
+) {
+  for table in [trees, sound_table(proposals)] {
+    var rows = List<Row>(), last = list_of([], [], 0)
+    for correction in corrections {
+      (known, capacity) = (table.first_items(correction.table_size), correction.capacity)
+      symbols = correction.book(table, rows.size)
+      book = as_bytes(symbols)
+      if faulty_line(rows, known, capacity) is some(line) {
+        expect convert(book, known, capacity, last, cuts) fails BadList(bad) and bad.line == line
+      } else if symbols.any(symbol => codes.find(symbol) is some(number) and number >= rows.size) {
+        expect convert(book, known, capacity, last, cuts) fails CodeInBook { .. }
+      } else {
+        edition = convert(book, known, capacity, last, cuts)
+        expect edition == model(symbols, known, capacity, edit rows)
+        expect lasting_fields(edition.list).starts_with(lasting_fields(last))
+
+        again = convert(edition.output.book, known, capacity, edition.list, cuts)
+        expect again.output.book == edition.output.book and again.list == edition.list
+        last = edition.list
+      }
+    }
   }
 }
