@@ -285,6 +285,7 @@ type CodeIndex = Int where 0 <= it < 3
 
 // A corrected book, which has codes put in anywhere, and how much of the table it's converted with.
 data Correction {
+  typed_both_ways: PartIndex?,  // Such a name has two rows until the table has its component.
   passages: Passages,
   codes: [(u8, CodeIndex); 3],
   may_have_stray_codes: Bool,
@@ -295,7 +296,12 @@ data Correction {
 type Corrections = List<Correction> where it.size <= 5
 
 fn Correction.book(self, table: [Definition], listed: Int) -> List<Symbol> {
-  var symbols = @passages.flat_map(passage => symbols_of(passage, table))
+  var symbols = List<Symbol>()
+  if @typed_both_ways is some(i) {
+    symbols = [Symbol.above, :tree, parts[i]] + symbols_of(:spelled_out(i), table)
+  }
+
+  symbols += @passages.flat_map(passage => symbols_of(passage, table))
   for (at, number) in @codes {
     if number < listed or (@may_have_stray_codes and number == listed) {
       symbols.insert(at % (symbols.size + 1), codes[number])
