@@ -61,6 +61,20 @@ pub spec fn Dictionary.listing(self) -> Listing {
   Listing { capacity: @capacity, rows, earlier_forms: @earlier_forms }
 }
 
+pub spec fn Listing.has_no_repeats(self) -> Bool {
+  every j in 0..@rows.size {
+    every i in 0..j { @rows[i].form != @rows[j].form }
+  }
+}
+
+// How a run begins: with an earlier list's rows, if any, and no uses.
+pub spec fn Listing.is_fresh(self) -> Bool {
+  @earlier_forms.size == @rows.size
+    and @rows.size <= @capacity
+    and @has_no_repeats()
+    and every row in @rows { row.uses == 0 and row.first_line == 0 }
+}
+
 pub spec fn Listing.position(self, form: [u8]) -> Int? { @rows.find_where(row => row.form == form) }
 
 pub spec fn Listing.code_for(self, form: [u8]) -> Char? {
@@ -71,13 +85,12 @@ pub spec fn Listing.code_for(self, form: [u8]) -> Char? {
 // The row that a character stands for, if it's a code of the earlier list.
 pub spec fn Listing.earlier_row(self, character: Char) -> Int? {
   at = Int(character) - first_code
-  if 0 <= at < @earlier_forms.size and at < @rows.size and at < max_codes { at } else { none }
+  if 0 <= at < min(@earlier_forms.size, max_codes) { at } else { none }
 }
 
 pub spec fn Listing.with_use_at(self, at: Int, line: Int) -> Listing {
-  require 0 <= at < @rows.size
-
-  Listing { ..self, rows: @rows.with_item_at(at, @rows[at].used_on(line)) }
+  row = @rows.get(at) else return self
+  Listing { ..self, rows: @rows.with_item_at(at, row.used_on(line)) }
 }
 
 // A known form's uses go up by one, a new form gets a row if there's room, and nothing else
@@ -92,8 +105,17 @@ pub spec fn Listing.with_use(self, form: [u8], typed: [u8], line: Int) -> Listin
   }
 }
 
+pub spec fn Listing.with_earlier_row(self, form: [u8], listed_form: [u8], typed: [u8]) -> Listing {
+  Listing {
+    ..self,
+    rows: @rows + [Row { form, uses: 0, first_line: 0, first_typed: typed }],
+    earlier_forms: @earlier_forms + [listed_form],
+  }
+}
+
 pub fn Dictionary.new(capacity: Capacity) -> Dictionary {
   claim result.capacity == capacity and result.entries.is_empty()
+  claim result.listing() == Listing { capacity }
 
   Dictionary { capacity, entries: Map() }
 }
@@ -107,6 +129,13 @@ pub type Conflict = full | has_code(position: Int)
 pub fn Dictionary.add_earlier(edit self, form: [u8], listed_form: [u8], typed: [u8]) {
   proved require form.size <= max_form_bytes and typed.size <= max_form_bytes
   proved require listed_form.size <= max_form_bytes
+  claim fails == ((old @entries).has(form) or old @entries.size == old @capacity)
+  claim if fails { identical(self, old self) }
+  claim if succeeds {
+    @listing() == (old self).listing().with_earlier_row(form, listed_form, typed)
+  }
+
+  claim if (old self).listing().is_fresh() { @listing().is_fresh() }
 
   if @entries.size == @capacity { fail Conflict.full }
   if @entries.position(form) is some(position) { fail Conflict.has_code(position) }

@@ -36,13 +36,20 @@ pub fn BadList.message(self) -> Text {
 
 // As much of a list as has been read.
 pub type EarlierList { dictionary: Dictionary, line: Int = 0, has_header: Bool = false }
+  claim @dictionary.listing().is_fresh()
+
+pub spec fn EarlierList.capacity(self) -> Capacity { @dictionary.listing().capacity }
 
 pub fn EarlierList.new(capacity: Capacity) -> EarlierList {
+  claim result.capacity() == capacity
+
   EarlierList { dictionary: Dictionary(capacity) }
 }
 
 // Takes the text before the next LF or CR LF. As in a table, a CR alone ends a line too.
 pub fn EarlierList.add_lines(edit self, text: [u8], known: Components) {
+  claim @capacity() == (old self).capacity()
+
   for line in text.split('\r') {
     @line += 1
     if line.is_empty() { continue }
@@ -57,11 +64,26 @@ pub fn EarlierList.add_lines(edit self, text: [u8], known: Components) {
 }
 
 pub fn EarlierList.finish(take self) -> Dictionary {
+  claim if succeeds {
+    result.listing().is_fresh() and result.listing().capacity == (old self).capacity()
+  }
+
   if not @has_header { fail BadList { line: 1, fault: :no_header } }
   @dictionary
 }
 
 fn add_row(edit dictionary: Dictionary, line: [u8], known: Components) {
+  // A row is matched by its form as today's table expands it, which is also what was first typed.
+  claim if succeeds {
+    read_fields(line) is some((_, listed, spelling))
+      and known.expanded(spelling) == known.expanded(listed)
+      and dictionary.listing()
+        == (old dictionary).listing().with_earlier_row(known.expanded(listed), listed, spelling)
+  }
+
+  claim if fails { identical(dictionary, old dictionary) }
+  claim if (old dictionary).listing().is_fresh() { dictionary.listing().is_fresh() }
+
   row = dictionary.earlier_rows()
   (code, listed_form, typed) = read_fields(line) else fail Fault.not_a_row
   if code != code_name(row) { fail Fault.out_of_order(row) }

@@ -6,7 +6,7 @@ import io
 import system
 import ./components { BadLine, Components }
 import ./converter { CodeInBook, Converter, Output }
-import ./dictionary { Capacity, Dictionary, Listing, max_codes }
+import ./dictionary { Capacity, Dictionary, max_codes }
 import ./earlier { BadList, EarlierList }
 import ./rules
 import ./transcoder { Direction, Transcoder }
@@ -110,12 +110,13 @@ spec fn is_table_for(options: Convert, known: Components) -> Bool {
 }
 
 spec fn is_start_for(options: Convert, start: Dictionary) -> Bool {
-  if options.earlier is none {
-    start.listing() == Listing { capacity: options.max_codes }
-  } else {
-    start.listing().capacity == options.max_codes
-      and any read_earlier(_, _, _) returned found { identical(found, start) }
-  }
+  start.listing().is_fresh()
+    and start.listing().capacity == options.max_codes
+    and if options.earlier is none {
+      start.listing().rows.is_empty()
+    } else {
+      any read_earlier(_, _, _) returned found { identical(found, start) }
+    }
 }
 
 fn convert(options: Convert) -> Exit {
@@ -168,6 +169,10 @@ fn save_if_named<E>(file: cli.File?, fill: fn(fn([u8]) fails io.Error) fails E |
 }
 
 fn read_earlier(path: Path, known: Components, capacity: Capacity) -> Dictionary {
+  claim if succeeds {
+    result.listing().is_fresh() and result.listing().capacity == capacity
+  }
+
   var list = EarlierList(capacity)
   io.reader(path).each_line(text => list.add_lines(text, known))
   list.finish()

@@ -145,6 +145,7 @@ pub spec fn Outcome.following(self, book: [u8], notes: [Note]) -> Outcome {
 
 pub spec fn converted_from(known: Components, context: Context, book: [u8]) -> Outcome {
   decreases book.size
+  claim result.listing.earlier_forms == context.listing.earlier_forms
 
   if book.size == 0 { return Outcome { listing: context.listing } }
   first = first_passage(book, context.spot)
@@ -211,10 +212,13 @@ pub proof fn one_form_has_one_code(
 // is on the final list. Then it comes out as that row's code, wherever in the book it is.
 pub proof fn only_listed_forms_are_replaced(known: Components, start: Listing, book: [u8]) {
   spec outcome = converted(known, start, book)
+
+  require start.is_fresh()
+
   claim outcome.book
     == passages(book, Spot {}).flat_map(passage => passage.output(known, outcome.listing))
   claim outcome.holds_stray_code
-    == passages(book, Spot {}).any(passage => passage.is_stray_code(start))
+    == passages(book, Spot {}).any(passage => passage.is_stray_code(outcome.listing))
 
   output_follows_the_list(known, Context { listing: start }, book, outcome.listing)
 }
@@ -223,6 +227,9 @@ pub proof fn only_listed_forms_are_replaced(known: Components, start: Listing, b
 // that's intact and fits an entry only goes without a code if all of the codes are taken.
 pub proof fn what_is_kept_is_reported(known: Components, start: Listing, book: [u8]) {
   spec outcome = converted(known, start, book)
+
+  require start.is_fresh()
+
   claim outcome.notes.filter(note => note.trouble is not :damaged)
     == passages(book, Spot {})
       .filter(
@@ -238,26 +245,41 @@ pub proof fn what_is_kept_is_reported(known: Components, start: Listing, book: [
   notes_follow_the_list(known, Context { listing: start }, book, outcome.listing)
 }
 
-// Rule 5: no form is listed twice, and each row counts the descriptions that have its form, and
-// gives the line and the spelling of the first.
+// The passages that come out as a row's code: descriptions of its form, and that code itself.
+pub spec fn users_of(known: Components, listing: Listing, at: Int, all: [Passage]) -> [Passage] {
+  require 0 <= at < listing.rows.size
+
+  all.filter(passage => {
+    passage.form(known) == listing.rows[at].form or passage.earlier_row(listing) == at
+  })
+}
+
+// Rule 5: no form is listed twice, and each row counts its uses in this book and gives the line of
+// the first. Only an earlier row can be unused, and a new one has the spelling of its first use.
 pub proof fn the_list_is_exact(known: Components, start: Listing, book: [u8], at: Int) {
   spec listing = converted(known, start, book).listing
 
-  require 0 <= at < listing.rows.size
+  require start.is_fresh(), 0 <= at < listing.rows.size
 
   spec row = listing.rows[at]
-  spec users = passages(book, Spot {}).filter(passage => passage.form(known) == row.form)
+  spec users = users_of(known, listing, at, passages(book, Spot {}))
   claim listing.code_for(row.form) is some(code) and Int(code) == first_code + at
-  claim users.size > 0
-    and row == Row {
-      ..row,
-      uses: users.size,
-      first_line: users[0].spot.line,
-      first_typed: users[0].typed,
-    }
+  claim row.uses == users.size and row.first_line == (users.first()?.spot.line else 0)
+  claim at < start.rows.size or (users.size > 0 and row.first_typed == users[0].typed)
 
   no_form_is_repeated(known, Context { listing: start }, book)
-  rows_count_their_users(known, Context { listing: start }, book, row.form)
+  rows_count_their_users(known, Context { listing: start }, book, listing, at)
+}
+
+// Rule 9: whatever the book holds, each earlier row keeps its code, its form and its spelling.
+pub proof fn earlier_rows_stay(known: Components, start: Listing, book: [u8]) {
+  spec listing = converted(known, start, book).listing
+  claim listing.earlier_forms == start.earlier_forms and listing.rows.size >= start.rows.size
+  claim every at, row in start.rows {
+    listing.rows[at].form == row.form and listing.rows[at].first_typed == row.first_typed
+  }
+
+  rows_last(known, Context { listing: start }, book)
 }
 
 // Rule 7: if the bytes after a name aren't a character, they may once have been its selector. So
@@ -271,7 +293,7 @@ pub proof fn a_name_before_damage_is_kept(
   spec outcome = converted(known, start, book)
   spec end = name.spot.offset + name.typed.size
 
-  require passages(book, Spot {}).has(name), name.kind is :description(_)
+  require start.is_fresh(), passages(book, Spot {}).has(name), name.kind is :description(_)
   require 0 <= end < book.size and reading(book[end..]) is not :character(_, _)
 
   claim name.output(known, outcome.listing) == name.typed and name.form(known) is none

@@ -152,7 +152,16 @@ proof fn converts_one_character(known: Components, context: Context, input: [u8]
     )
   }
 
-  claim if found is :character(character, _) and dictionary.is_code(character) {
+  claim if found is :character(character, width)
+      and context.listing.earlier_row(character) is some(row) {
+    listing = context.listing.with_use_at(row, context.spot.line)
+    next = Context { ..moved(context, width, 0), listing }
+    settles(known, context, input, is_last, width, next, input[..width], [])
+  }
+
+  claim if found is :character(character, _)
+      and dictionary.is_code(character)
+      and context.listing.earlier_row(character) is none {
     every rest: List<u8> {
       converted_from(known, context, input + rest).holds_stray_code
     }

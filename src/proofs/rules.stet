@@ -90,7 +90,7 @@ proof fn output_follows_the_list(known: Components, context: Context, book: [u8]
   claim outcome.book
     == passages(book, context.spot).flat_map(passage => passage.output(known, last))
   claim outcome.holds_stray_code
-    == passages(book, context.spot).any(passage => passage.is_stray_code(context.listing))
+    == passages(book, context.spot).any(passage => passage.is_stray_code(last))
 
   if book.size > 0 {
     first = first_passage(book, context.spot)
@@ -122,20 +122,13 @@ proof fn notes_follow_the_list(known: Components, context: Context, book: [u8], 
   }
 }
 
-spec fn has_no_repeats(rows: [Row]) -> Bool {
-  every j in 0..rows.size {
-    every i in 0..j { rows[i].form != rows[j].form }
-  }
-}
-
 proof fn no_form_is_repeated(known: Components, context: Context, book: [u8]) {
-  spec after = converted_from(known, context, book).listing.rows
+  spec after = converted_from(known, context, book).listing
 
-  require has_no_repeats(context.listing.rows),
-    context.listing.rows.size <= context.listing.capacity
+  require context.listing.has_no_repeats(), context.listing.rows.size <= context.listing.capacity
   decreases book.size
 
-  claim has_no_repeats(after) and after.size <= context.listing.capacity
+  claim after.has_no_repeats() and after.rows.size <= context.listing.capacity
 
   if book.size > 0 {
     first = first_passage(book, context.spot)
@@ -143,32 +136,83 @@ proof fn no_form_is_repeated(known: Components, context: Context, book: [u8]) {
   }
 }
 
-spec fn row_for(listing: Listing, form: [u8]) -> Row? {
-  if listing.position(form) is some(at) { listing.rows[at] } else { none }
+// Whether `later` begins with the rows of `listing`, apart from their uses and first lines.
+spec fn is_extended(listing: Listing, later: Listing) -> Bool {
+  later.capacity == listing.capacity
+    and later.rows.size >= listing.rows.size
+    and every at in 0..listing.rows.size {
+      later.rows[at].form == listing.rows[at].form
+        and later.rows[at].first_typed == listing.rows[at].first_typed
+    }
+}
+
+proof fn rows_last(known: Components, context: Context, book: [u8]) {
+  decreases book.size
+  claim is_extended(context.listing, converted_from(known, context, book).listing)
+
+  if book.size > 0 {
+    first = first_passage(book, context.spot)
+    rows_last(known, context.after(known, first), book[first.typed.size..])
+  }
+}
+
+// What's true of the list all through a run.
+spec fn is_sound(listing: Listing) -> Bool {
+  listing.earlier_forms.size <= listing.rows.size <= listing.capacity
+    and listing.has_no_repeats()
+    and every row in listing.rows { row.uses >= 0 }
+}
+
+proof fn stays_sound(known: Components, context: Context, passage: Passage) {
+  require is_sound(context.listing)
+  claim is_sound(context.after(known, passage).listing)
 }
 
 // What a form's row becomes once these passages have used it, given room.
 spec fn with_users(before: Row?, form: [u8], users: [Passage]) -> Row? {
-  if before is some(row) { return Row { ..row, uses: row.uses + users.size } }
-  first = users.first() else return none
-  Row { form, uses: users.size, first_line: first.spot.line, first_typed: first.typed }
+  first = users.first() else return before
+  row = before else Row { form, uses: 0, first_line: 0, first_typed: first.typed }
+  Row { ..row.used_on(first.spot.line), uses: row.uses + users.size }
 }
 
-proof fn rows_count_their_users(known: Components, context: Context, book: [u8], form: [u8]) {
-  spec after = row_for(converted_from(known, context, book).listing, form)
-  spec users = passages(book, context.spot).filter(passage => passage.form(known) == form)
+proof fn counts_one_user(
+  known: Components,
+  context: Context,
+  passage: Passage,
+  last: Listing,
+  at: Int,
+) {
+  spec next = context.after(known, passage).listing
 
-  require after is not none, context.listing.rows.size <= context.listing.capacity
+  require is_sound(context.listing), is_extended(next, last), 0 <= at < last.rows.size
+  require last.has_no_repeats(), last.rows.size <= last.capacity
+  require last.earlier_forms == context.listing.earlier_forms
+
+  spec users = users_of(known, last, at, [passage])
+  claim next.rows.get(at) == with_users(context.listing.rows.get(at), last.rows[at].form, users)
+}
+
+proof fn rows_count_their_users(
+  known: Components,
+  context: Context,
+  book: [u8],
+  last: Listing,
+  at: Int,
+) {
+  require last == converted_from(known, context, book).listing, is_sound(context.listing)
+  require 0 <= at < last.rows.size
   decreases book.size
 
-  claim after == with_users(row_for(context.listing, form), form, users)
-
-  if context.listing.rows.size == context.listing.capacity {
-    codes_last(known, context, book, form)
-  }
+  spec users = users_of(known, last, at, passages(book, context.spot))
+  claim last.rows[at] == with_users(context.listing.rows.get(at), last.rows[at].form, users)
 
   if book.size > 0 {
     first = first_passage(book, context.spot)
-    rows_count_their_users(known, context.after(known, first), book[first.typed.size..], form)
+    next = context.after(known, first)
+    stays_sound(known, context, first)
+    no_form_is_repeated(known, context, book)
+    rows_last(known, next, book[first.typed.size..])
+    counts_one_user(known, context, first, last, at)
+    rows_count_their_users(known, next, book[first.typed.size..], last, at)
   }
 }
