@@ -4,6 +4,7 @@
 must only panic explicitly
 
 import ./encoding { is_damage_next, reading }
+import ./prose
 
 pub type Arity = Int where 1 <= it <= 3
 
@@ -212,6 +213,15 @@ pub proof fn scanned_is_finished(bytes: [u8]) {
 pub proof fn finished_has_four_bytes(bytes: [u8]) {
   require is_finished(bytes)
   claim bytes.size >= 4
+}
+
+pub proof fn has_no_newline(bytes: [u8], tally: Tally) {
+  decreases bytes.size
+  claim prose.newlines_in(bytes[..reach(bytes, tally).size]) == 0
+
+  if reading(bytes) is :character(first, width) and tally.after(role(first)) is some(next) {
+    has_no_newline(bytes[width..], next)
+  }
 }
 
 proof fn reach_needs_no_more(bytes: [u8], tally: Tally) {

@@ -50,6 +50,8 @@ pub spec fn Row.used_on(self, line: Int) -> Row {
   Row { ..self, uses: @uses + 1, first_line: if @uses == 0 { line } else { @first_line } }
 }
 
+pub spec fn Row.unused(self) -> Row { Row { ..self, uses: 0, first_line: 0 } }
+
 pub spec fn Dictionary.listing(self) -> Listing {
   rows = @entries.entry_list().map(entry => Row {
     form: entry.key,

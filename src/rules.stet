@@ -1,7 +1,7 @@
 // What converting a whole book gives, with no thought for speed or streaming. Nothing here is
 // built. The lemmas at the end prove NOTES.md's rules of it.
 
-part proofs/rules
+part proofs/rules, proofs/editions
 
 import ./components { Components }
 import ./description { Tally, is_finished, reach, starts_with_operator }
@@ -301,4 +301,30 @@ pub proof fn a_name_before_damage_is_kept(
 
   passages_see_damage(book, Spot {})
   what_is_kept_is_reported(known, start, book)
+}
+
+// How a run begins if this is its earlier list, and its table and capacity are the same.
+pub spec fn reopened(listing: Listing) -> Listing {
+  forms = range_list(0, listing.rows.size)
+    .map(at => listing.earlier_forms.get(at) else listing.rows[at].form)
+  Listing { ..listing, rows: listing.rows.map(row => row.unused()), earlier_forms: forms }
+}
+
+// Rule 10: converting a converted book again, with its own list, gives the same book and rows.
+pub proof fn converting_again_changes_nothing(known: Components, start: Listing, book: [u8]) {
+  spec first = converted(known, start, book)
+  spec again = converted(known, reopened(first.listing), first.book)
+
+  require start.is_fresh(), not first.holds_stray_code
+
+  claim again.book == first.book and not again.holds_stray_code
+  claim again.listing.rows == first.listing.rows
+
+  rows_last(known, Context { listing: start }, book)
+  repeats_the_book(
+    known,
+    Context { listing: start },
+    Context { listing: reopened(first.listing) },
+    book,
+  )
 }

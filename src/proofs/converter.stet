@@ -184,16 +184,6 @@ proof fn converts_one_character(known: Components, context: Context, input: [u8]
   }
 }
 
-proof fn has_no_newline(input: [u8], tally: Tally) {
-  decreases input.size
-  claim prose.newlines_in(input[..reach(input, tally).size]) == 0
-
-  if encoding.reading(input) is :character(first, width)
-      and tally.after(description.role(first)) is some(next) {
-    has_no_newline(input[width..], next)
-  }
-}
-
 proof fn converts_one_description(known: Components, context: Context, input: [u8], is_last: Bool) {
   spec found = reach(input, Tally {})
   spec typed = input[..found.size]
@@ -238,7 +228,7 @@ proof fn converts_one_description(known: Components, context: Context, input: [u
     begins_overlong(known, context, input, rest)
   }
 
-  has_no_newline(input, Tally {})
+  description.has_no_newline(input, Tally {})
   description.scanned_is_finished(input)
   if found.tally.missing_parts == 0 { description.finished_has_four_bytes(typed) }
   prove every rest: List<u8> {
@@ -273,7 +263,7 @@ proof fn is_too_long(known: Components, context: Context, book: [u8]) {
   claim converted_from(known, context, book)
     == from_overlong(known, context, context.spot, Tally {}, book)
 
-  has_no_newline(book, Tally {})
+  description.has_no_newline(book, Tally {})
   components.never_shortens(known, book[..reach(book, Tally {}).size])
 }
 
