@@ -178,7 +178,7 @@ proof fn converts_one_character(known: Components, context: Context, input: [u8]
     settles(known, context, input, is_last, 1, next, input[..1], notes)
   }
 
-  encoding.newline_stands_alone(input)
+  encoding.newline_stands_alone(input)  // The rules count lines in bytes, and the code doesn't.
   prove every rest: List<u8> { found is :cut_off or encoding.reading(input + rest) == found } by {
     encoding.reading_is_final(input, rest)
   }

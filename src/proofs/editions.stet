@@ -93,7 +93,7 @@ proof fn finds_it_again(known: Components, context: Context, book: [u8], spot: S
   } else {
     at = unchanged_size(known, context, book)
     output_agrees(known, context, book)
-    reads_alike(book, output, at)
+    reads_alike(book, output, at)  // So a character or a damaged byte is still one.
     if starts_with_operator(book) { reaches_alike(book, output, at, Tally {}) }
   }
 }
@@ -134,10 +134,6 @@ proof fn keeps_its_lines(known: Components, listing: Listing, book: [u8], spot: 
   claim newlines_in(first.output(known, listing)) == newlines_in(first.typed)
 
   description.has_no_newline(book, Tally {})
-  if first.code(known, listing) is some(code) {
-    encoding.reads_its_spelling(code, [])
-    encoding.newline_stands_alone(spelled(code))
-  }
 }
 
 proof fn repeats_the_book(known: Components, first: Context, second: Context, book: [u8]) {
