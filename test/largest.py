@@ -32,6 +32,35 @@ def full_dictionary():
     ]
 
 
+def full_later_edition():
+    """All but one of the codes are earlier ones, whose forms a grown table makes fill an entry."""
+    wood = "⿾" * 1016 + "木"
+    Path("known").write_text(f"林 {wood}", "utf-8")
+    *parts, added, left_out = [chr(0x20000 + i) for i in range(MAX_CODES + 1)]
+    run("convert --list list", zupu("".join(f"⿰林{part}" for part in parts)), 0)
+
+    codes = [chr(0xF0000 + i) for i in range(MAX_CODES)]
+    lines = [f"⿰林{part}{code}\n" for part, code in zip(parts, codes)]
+    book = zupu(f"⿰林{added}⿰林{left_out}\n" + "".join(lines))
+    converted = zupu(f"{codes[-1]}⿰林{left_out}\n" + "".join(f"{code * 2}\n" for code in codes[:-1]))
+    new_row = ["U+FFFFD", f"⿰{wood}{added}", "1", "1", f"⿰林{added}"]
+    for text, new_rows in [(book, [new_row]), (converted, [])]:
+        output, reports = run("convert --earlier list --list list --new new --components known", text, 1)
+        assert output == converted
+        assert len(reports) == 1 and reports[0].endswith("the dictionary is full")
+        assert listed("new") == new_rows
+        assert listed() == [
+            [f"U+{0xF0000 + i:X}", f"⿰林{part}", "2", str(i + 2), f"⿰林{part}"]
+            for i, part in enumerate(parts)
+        ] + [new_row]
+
+    with open("list", "a", encoding="utf-8") as rows:
+        rows.write("U+FFFFE\t⿰口土\t1\t1\t⿰口土\n")
+    assert run("convert --earlier list --list list --components known", book, 2) == (b"", [
+        "zupu: earlier list, line 65536: there are more rows than --max-codes allows"
+    ])
+
+
 def large_table():
     """All of planes 2 and 3 are components, in chains that are 512 deep."""
     rows = []
@@ -66,6 +95,7 @@ def noise():
 
 every_character()
 full_dictionary()
+full_later_edition()
 large_table()
 long_book()
 endless_description()

@@ -49,3 +49,7 @@ check("a report for each byte", 50, 1, repeated(zupu("⿰") + b"\xFF", 3))
 
 forms = (zupu("⿰") + zupu("⿾") * 1016 + zupu("木" + chr(0x20000 + i)) for i in range(2 * MAX_CODES))
 check("twice as many of the longest forms as there are codes", 200, 1, forms, "convert --list list")
+check(
+    "a later edition of that list", 280, 0, repeated(zupu("\U000F0000\U000FFFFD"), 100),
+    "convert --earlier list --list list --new new",
+)

@@ -30,5 +30,5 @@ def run(arguments, data, exit_code):
     return ended.stdout, ended.stderr.decode().splitlines()
 
 
-def listed():
-    return [row.split("\t") for row in Path("list").read_text("utf-8").splitlines()[1:]]
+def listed(name="list"):
+    return [row.split("\t") for row in Path(name).read_text("utf-8").splitlines()[1:]]
