@@ -109,13 +109,13 @@ spec fn is_table_for(options: Convert, known: Components) -> Bool {
   }
 }
 
-spec fn is_start_for(options: Convert, start: Dictionary) -> Bool {
+spec fn is_start_for(options: Convert, known: Components, start: Dictionary) -> Bool {
   start.listing().is_fresh()
     and start.listing().capacity == options.max_codes
     and if options.earlier is none {
       start.listing().rows.is_empty()
     } else {
-      any read_earlier(_, _, _) returned found { identical(found, start) }
+      any read_earlier(_, table, _) returned found { table == known and identical(found, start) }
     }
 }
 
@@ -127,9 +127,11 @@ fn convert(options: Convert) -> Exit {
 
   claim before print_converted(_, fresh) {
     any Converter.new(table, start) returned _ {
-      is_table_for(options, table) and is_start_for(options, start) and every book: List<u8> {
-        fresh.outcome(Output {}, book) == rules.converted(table, start.listing(), book)
-      }
+      is_table_for(options, table)
+        and is_start_for(options, table, start)
+        and every book: List<u8> {
+          fresh.outcome(Output {}, book) == rules.converted(table, start.listing(), book)
+        }
     }
   }
 
