@@ -1,7 +1,11 @@
 # Notes
 
 ## Open questions
-None.
+- A row keeps its form as first listed, such as ⿰王林 from before 林 was in the table. If a later
+  table drops or redefines 林, nothing in the list shows it, and the row is matched the new way. Is
+  that acceptable under rule 9? Refusing it would need the list to record the table.
+- Should an earlier code that damaged bytes or a selector follow have a report of its own? For now
+  it comes out unchanged and counts as a use, and only the damaged bytes are reported.
 
 ## Rules that must always hold
 1. My family's variant is never replaced by a lookalike: two descriptions share a code only if their
@@ -34,6 +38,8 @@ None.
 - An earlier list is refused with 2, before any output, at its first line that's malformed, out of
   order or over `--max-codes`, or whose form today's table makes too long, different from its "first
   typed as" or the same as another row's.
+- In an earlier list, a code is written just as `convert` writes it, a whole number is any run of
+  ASCII digits, and a line of spaces isn't empty. One that has no text at all is at fault on line 1.
 - `--new` saves the list's header and just the rows that the run added.
 - A Han character that follows an omitted part is taken for that part.
 - The parts are README.md's ranges, whole, with their unassigned code points and noncharacters.
@@ -56,6 +62,7 @@ None.
   book, the table, the output or the reports. It may be the earlier list.
 - A run with `--earlier` stops with 2, before any output, if another such run is replacing the same
   `--list` file. On a disk that has no locks, that goes unnoticed.
-- `--new` is saved whole, and needs a file of its own, even if that doesn't exist yet.
+- `--new` is saved whole, and needs a file of its own, even if that doesn't exist yet. It's saved
+  just before the list, so a run that can't save the list may have replaced it.
 - Every command refuses to run if its output or its reports would go to a file that it reads. If
   it's the reports, it exits with 2 and says nothing. The output and the reports may share a file.

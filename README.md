@@ -24,8 +24,37 @@ The list is UTF-8, with tabs. Here ⿰王森 and ⿰王⿱木林 share a code, a
     U+F0002  ⿰口士          1     3           ⿰口士
 
 The exit code is 0 if all is well, 1 if the output is complete but something was reported, and 2 if
-the run failed, in which case discard its output. Codes are numbered afresh in each run, so `cat` a
-book's volumes into one run, and always convert the book as it was typed.
+the run failed, in which case discard its output. Without `--earlier`, codes are numbered afresh in
+each run, so `cat` a book's volumes into one run, and convert the book as it was typed.
+
+## A second edition
+Once the font is drawn, give each run the last one's list, so that no code moves. You can correct
+the book as it was typed, or the converted one. This finishes the third son's name:
+
+    tmp/zupu decode tmp/out.zp | sed 's/⿱⿰日/⿱⿰日月木/' | tmp/zupu encode > tmp/corrected.zp
+    tmp/zupu convert tmp/corrected.zp --components sample/components.txt \
+      --earlier tmp/draw.tsv --list tmp/draw.tsv --new tmp/new.tsv > tmp/second.zp
+
+The list keeps its three rows and gains one, and tmp/new.tsv has just that one, for the font maker:
+
+    code     form        uses  first line  first typed as
+    U+F0003  ⿱⿰日月木  1     5           ⿱⿰日月木
+
+- **An earlier row** keeps its code, form and "first typed as". Its uses and first line are this
+  book's, or 0 if it's unused. `--max-codes` counts it either way.
+- **The book may hold the earlier list's codes.** Each comes out unchanged and counts as a use, but
+  isn't a part. Any other code is refused.
+- **The table may grow,** since earlier forms are matched as today's table expands them. The list is
+  refused if that makes a form too long, gives two rows one form, or makes a form differ from its
+  "first typed as", as forgetting the table does. So is a list that's malformed or skips a code. It
+  may have a byte order mark, empty lines and a table's line ends.
+- **`--new`** has only what this run added, so send it on before the next run replaces it.
+- **A run that fails** leaves the list as it was, unless the disk fails just after the whole new one
+  has taken its place. `--new` is saved first, so it always has the rows that the list gained.
+
+**A list that has lost its last rows, or is another book's, can go unnoticed.** Then a code that's
+already drawn may be given to another form. A table that drops or redefines a component can go
+unnoticed too, if the list has that component unexpanded.
 
 ## Descriptions
 - **Operators** are Unicode's. ⿲ and ⿳ take three parts, ⿾ and ⿿ one, and ⿰⿱⿴⿵⿶⿷⿸⿹⿺⿻⿼⿽㇯ two.
@@ -49,7 +78,8 @@ book's volumes into one run, and always convert the book as it was typed.
   - A full-width space, U+3000, counts wherever an ordinary one does in a table.
 - **The dictionary** has 65,534 codes, U+F0000 to U+FFFFD, or fewer with `--max-codes`. An entry holds
   a form of up to 1,024 bytes. A description that doesn't fit is kept as typed, and reported.
-  Those codes are reserved, and a book that already holds one is refused.
+  Those codes are reserved, and a book that already holds one is refused, unless it's on the
+  earlier list.
 
 ## The Zupu encoding
 | Bytes | Character |
@@ -64,7 +94,7 @@ A tail is `C0`–`FF`, and carries its low six bits. So ⿰木木 is `80 A6 DC E
 ## What's proved and what's tested
 src/rules.stet says what converting a whole book gives. It's proved that `convert` prints just that,
 and works out just those reports and rows of the list, **however the input is cut into pieces.** So
-for every book and table, in a run that exits with 0 or 1:
+for every book, table and earlier list, in a run that exits with 0 or 1:
 - **Codes.** A description that has a code shares it with exactly those whose expanded parts and
   arrangement are identical, selectors included, apart from any that run straight into damage.
   That's stated on trees, in src/shape.stet.
@@ -73,19 +103,27 @@ for every book and table, in a run that exits with 0 or 1:
   with its line and byte. It only goes without a code if it's unfinished, if its form doesn't fit an
   entry, if it runs straight into damage, or if other forms have all the codes. The exit code is 0
   exactly when there's no report.
-- **All other text,** damaged or not, comes out byte for byte, and holds no code.
-- **The list** has one row for each code in the output and no others, with its form, its number of
-  uses, and the line and spelling of the first.
+- **All other text,** damaged or not, comes out byte for byte, and holds no code but the earlier
+  list's.
+- **The list** has the earlier rows, and then one for each other code in the output. Each has its
+  form, its number of uses and the line of the first, and a new row has that one's spelling.
+- **An earlier row,** once it's read, keeps its code, its form and its spelling. A description that
+  expands as its form does gets that code, unless it runs straight into damage.
+- **Converting the output again,** from the rows that the run ended with, gives the same book and
+  the same rows. That the saved list reads back as those rows is only tested.
 
 These are proved too:
 - The operators, parts and selectors are just the characters listed above. A finished description
   is a whole tree, and ends just where that tree does.
 - In a table that's accepted, each component's form is its definition expanded all the way down, and
   no two components have the same form.
+- A row is only taken from an earlier list if `--max-codes` has room for it, and if, by today's
+  table, its form is what it was first typed as, and no other row's.
 - Between pieces, the converter holds at most 1,027 bytes of the book and 3 KB of scratch, besides
   the table and the dictionary. The dictionary keeps to its number of codes and its size of entry,
   and never moves or drops a code. What a piece gives out is in proportion to its size.
-- The converter never loops forever on a piece, and only refuses a book that holds a code.
+- The converter never loops forever on a piece, and only refuses a book that holds a code that
+  isn't the earlier list's.
 - A run fails if a write of its reports does.
 - Each character reads back from its Zupu bytes, and no other bytes read as that character.
 
@@ -93,8 +131,11 @@ The proofs stop short of these, which are only tested:
 - Reading the options, opening the files that they name, and refusing a file that has two jobs.
 - Reading a table's lines into definitions, whatever its line ends and spaces, that putting those in
   order comes to an end, and that a table with no mistake is accepted.
+- Reading an earlier list's lines and fields, that each row is taken and has its own code, that a
+  sound list is accepted, and which line is at fault.
 - Wording and printing the reports, including what each operator still needs, and where a refused
-  book's code is. Writing the list's rows as text, and saving it.
+  book's code is. Writing the list's rows as text, choosing those for `--new`, saving both, and
+  keeping two runs from adding to one list at once.
 - The `encode` and `decode` commands.
 - Real memory, since the proofs limit lengths and not allocations. test/memory.py measures it.
 - That the limits are 65,534 codes and 1,024 bytes, which the claims take from the code.
@@ -103,11 +144,13 @@ The proofs assume that the book doesn't change while it's read. They don't rule 
 indexes and counters, and that a description is whole characters, are checked at run time.
 
 src/model.tests compares the book, the reports and the whole list with a slow model's, on generated
-books and tables. src/components.tests types generated tables with mixed line ends and spaces.
+books and tables, and on chains of editions, each of which it also converts again.
+src/components.tests types generated tables with mixed line ends and spaces.
 test/roles.py tries each assigned character against Unicode's own data, and test/largest.py runs the
 program at its limits.
 
 On one core, a 245 MB book with a description on every fifth line converts in about 0.25 s, and one
 of 20 million descriptions in about 2 s. Both take under 15 MB of memory, as does a 5 GB book. A
 dictionary with every entry full takes 140 MB, and a table of 217,000 of the longest forms 500 MB,
-or 1.4 GB if each is typed out in full.
+or 1.4 GB if each is typed out in full. The largest earlier list, 400 MB, takes 215 MB and about
+2.5 s, or 620 MB if its lines end with a CR alone.
