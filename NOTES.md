@@ -1,11 +1,10 @@
 # Notes
 
 ## Open questions
-- A row keeps its form as first listed, such as ⿰王林 from before 林 was in the table. If a later
-  table drops or redefines 林, nothing in the list shows it, and the row is matched the new way. Is
-  that acceptable under rule 9? Refusing it would need the list to record the table.
-- Should an earlier code that damaged bytes or a selector follow have a report of its own? For now
-  it comes out unchanged and counts as a use, and only the damaged bytes are reported.
+- Is it right that `--utf8` differs from the three commands on a book with bytes that aren't UTF-8?
+  `encode` turns those into U+FFFD, so they're lost, and a name just before them gets a code. That
+  would break rules 4 and 7, so `--utf8` keeps and reports both, as `convert` does in a damaged Zupu
+  book. Its codes and list can then differ from those of `encode`'s output.
 
 ## Rules that must always hold
 1. My family's variant is never replaced by a lookalike: two descriptions share a code only if their
@@ -27,12 +26,15 @@
     changes no byte of the book or the list.
 11. All that holds of a first edition holds of a later one, except that its list may have unused
     rows.
+12. A book gets the same codes and the same list, whether I convert it in UTF-8 or in Zupu.
+13. A run without `--utf8` pays nothing for that option, in its answers or its speed.
 
 ## Other rules
 - A run without `--earlier` numbers its codes afresh, in the order that it meets their forms. With
   it, new forms take the codes after the earlier list's last row, and `--max-codes` counts both.
 - Plane 15, U+F0000 to U+FFFFD, is the codes. A book may hold those of the earlier list, and each
-  counts as a use. `convert` stops with 2 at any other, even one that it has just given out.
+  counts as a use and has no report of its own, whatever follows it. `convert` stops with 2 at any
+  other, even one that it has just given out.
 - An earlier row's code, form and "first typed as" never change. Its uses and first line are this
   book's alone, and are 0 if it's unused. Its form is matched as today's table expands it.
 - An earlier list is refused with 2, before any output, at its first line that's malformed, out of
@@ -53,10 +55,12 @@
 - A table of components is refused if it defines one twice, as a single other character, in terms of
   itself, or as more than a dictionary entry holds. So is one in which two components expand alike,
   as 土 and 士 would to ⿱十一.
-- `convert` keeps damaged bytes, and reports each run of them once. `encode` and `decode` write
-  U+FFFD for each, report how many there were, and exit with 1.
-- Reports give positions in the input. A book's lines count from 1 and end only at LF, and its bytes
-  count from 0.
+- `convert --utf8` reads and writes the book in UTF-8, and works with every other option. A byte
+  order mark or a U+FFFD is text like any other, and an entry's 1,024 bytes are measured in Zupu.
+- `convert` keeps damaged bytes, in either encoding, and reports each run of them once. `encode` and
+  `decode` write U+FFFD for each, report how many there were, and exit with 1.
+- Reports and refusals give positions in the input, so with `--utf8` they count its UTF-8 bytes. A
+  book's lines count from 1 and end only at LF, and its bytes count from 0.
 - A run whose reports can't all be written, as to a full disk or a closed pipe, exits with 2.
 - The list is saved whole, after the last of the book is written. It can't be the same file as the
   book, the table, the output or the reports. It may be the earlier list.
