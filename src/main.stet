@@ -238,11 +238,11 @@ fn write_reports(lines: Str) {
 
 fn transcode(options: Transcode, direction: Direction) -> Exit {
   check_files(options.file)
-  var transcoder = Transcoder(direction)
+  var transcoder = Transcoder(direction, :marked)
   each_piece(options.file, (piece, is_last) => io.write_stdout(transcoder.feed(piece, is_last)))
-  if transcoder.damaged_bytes == 0 { return :clean }
+  if transcoder.marked_bytes == 0 { return :clean }
 
-  count = transcoder.damaged_bytes.with_noun("byte", "bytes")
+  count = transcoder.marked_bytes.with_noun("byte", "bytes")
   write_reports("zupu: U+FFFD stands for {count} that couldn't be read as {direction.source}\n")
   :reported
 }

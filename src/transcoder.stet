@@ -1,60 +1,105 @@
 // Carries text between UTF-8 and Zupu, a piece at a time, so that ordinary editors can be used.
 
-import ./encoding { Reading }
+import ./encoding { Reading, Width, first_tail }
 
 pub table Direction | source: Str {
   encode            | "UTF-8"
   decode            | "Zupu"
 }
 
+// What becomes of a damaged byte, which has no spelling in the other encoding.
+pub type Damage =
+  | marked   // It's counted, and written as U+FFFD.
+  | escaped  // It's encoded as an escape, which decodes to the same byte.
+
+// An escape is 9E or 9F for a byte's high bits, and then a tail. Neither can start a character, so
+// to the converter it's still damage. ASCII is never damaged, and so needs none.
+const first_escape: u8 = 0x9E
+
 pub type Transcoder {
   direction: Direction,
+  damage: Damage,
   held: List<u8> = [],  // the start of a character that was cut off
-  pub readonly damaged_bytes: Int = 0,
+  pub readonly marked_bytes: Int = 0,
 }
 
-pub fn Transcoder.new(direction: Direction) -> Transcoder { Transcoder { direction } }
+pub fn Transcoder.new(direction: Direction, damage: Damage) -> Transcoder {
+  Transcoder { direction, damage }
+}
 
-// A damaged byte has no spelling in the other encoding, so it's counted, and written as U+FFFD.
 pub fn Transcoder.feed(edit self, piece: [u8], is_last: Bool) -> List<u8> {
+  // Each direction gets a loop of its own, for speed.
   match @direction {
-    :encode => {
-      var bytes = List<u8>()
-      @each_character(piece, is_last, read_utf8, character => encoding.write(edit bytes, character))
-      bytes
-    }
-    :decode => {
-      var text = ""
-      @each_character(piece, is_last, encoding.read_first, character => text.push_char(character))
-      text.into_bytes()
-    }
+    :encode => @carry(:encode, piece, is_last)
+    :decode => @carry(:decode, piece, is_last)
   }
 }
 
-inline fn Transcoder.each_character(
+inline fn Transcoder.carry(
   edit self,
+  direction: Direction,
   piece: [u8],
   is_last: Bool,
-  read_first: fn([u8]) -> Reading,
-  visit: fn(Char),
-) {
+) -> List<u8> {
   input = concat([@held, piece])
-  var rest = input[..]
+  var rest = input[..], output = List<u8>()
   while not rest.is_empty() {
-    (character, width) = match read_first(rest) {
-      :character(found, size) => (found, size)
-      :cut_off if not is_last => break
-      :cut_off | :damaged => {
-        @damaged_bytes += 1
-        ('\u{FFFD}', 1)
+    width = match direction.read_first(rest) {
+      :character(character, size) => {
+        direction.write(edit output, character)
+        size
       }
+      :cut_off if not is_last => break
+      :cut_off | :damaged => @carry_damage(direction, rest, is_last, edit output) else break
     }
 
-    visit(character)
     rest = rest[width..]
   }
 
   @held = copy rest
+  output
+}
+
+// Carries a damaged byte or an escape, and returns its width. Returns none if it needs more input.
+inline fn Transcoder.carry_damage(
+  edit self,
+  direction: Direction,
+  input: [u8],
+  is_last: Bool,
+  edit output: List<u8>,
+) -> Width? {
+  first = input[0]
+  if @damage is :escaped and direction is :encode {
+    output.extend([first_escape + (first - 0x80) / 64, first_tail + first % 64])
+    return 1
+  }
+
+  if @damage is :escaped and first_escape <= first <= first_escape + 1 {
+    if input.get(1) is some(tail) {
+      output.push(0x80 + (first - first_escape) * 64 + tail % 64)
+      return 2
+    }
+
+    if not is_last { return none }
+  }
+
+  @marked_bytes += 1
+  direction.write(edit output, '\u{FFFD}')
+  1
+}
+
+inline fn Direction.read_first(self, bytes: [u8]) -> Reading {
+  match self {
+    :encode => read_utf8(bytes)
+    :decode => encoding.read_first(bytes)
+  }
+}
+
+inline fn Direction.write(self, edit output: List<u8>, character: Char) {
+  match self {
+    :encode => encoding.write(edit output, character)
+    :decode => write_utf8(edit output, character)
+  }
 }
 
 // What doesn't decode is only called damaged once there are bytes enough for any character.
@@ -64,3 +109,20 @@ inline fn read_utf8(bytes: [u8]) -> Reading {
     none => if bytes.size < 4 { :cut_off } else { :damaged }
   }
 }
+
+// A Text would do this, but it can't hold damaged bytes.
+inline fn write_utf8(edit output: List<u8>, character: Char) {
+  point = Int(character)
+  if point < 0x80 {
+    output.push(u8(point))
+  } else if point < 0x800 {
+    output.extend([u8(0xC0 + point / 64), continuation(point)])
+  } else if point < 0x10000 {
+    output.extend([u8(0xE0 + point / 4096), continuation(point / 64), continuation(point)])
+  } else {
+    lead = u8(0xF0 + point / 262_144)
+    output.extend([lead, continuation(point / 4096), continuation(point / 64), continuation(point)])
+  }
+}
+
+fn continuation(bits: Size) -> u8 { u8(0x80 + bits % 64) }
