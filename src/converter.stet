@@ -22,8 +22,8 @@ data Overlong { place: Place, progress: Progress }
 pub type Converter {
   components: Components,
   pub readonly dictionary: Dictionary,
-  held: List<u8> = [],                          // the input that can't be judged until more arrives
-  place: Place = Place { line: 1, offset: 0 },  // of the first byte that hasn't been dealt with
+  pub readonly held: List<u8> = [],  // the input that can't be judged until more arrives
+  pub readonly place: Place = Place { line: 1, offset: 0 },  // of the next byte to be dealt with
   overlong: Overlong? = none,
   damage_end: Int? = none,  // the offset just after the latest damaged byte
   form: List<u8> = [],      // scratch space, kept so that a description needn't allocate
@@ -59,6 +59,9 @@ pub fn Converter.new(take known: Components, take start: Dictionary) -> Converte
 
   Converter { components: known, dictionary: start }
 }
+
+// Where an overlong description began, if its end and its report are still to come.
+pub fn Converter.overlong_place(self) -> Place? { @overlong?.place }
 
 // Adds to `output` all that this piece settles. The book's last piece may be empty.
 pub fn Converter.feed(edit self, piece: [u8], is_last: Bool, edit output: Output) {

@@ -19,7 +19,7 @@ const first_escape: u8 = 0x9E
 pub type Transcoder {
   direction: Direction,
   damage: Damage,
-  held: List<u8> = [],  // the start of a character that was cut off
+  pub readonly held: List<u8> = [],  // the start of a character that was cut off
   pub readonly marked_bytes: Int = 0,
 }
 
