@@ -10,6 +10,7 @@ import ./dictionary { Capacity, Dictionary, max_codes }
 import ./earlier { BadList, EarlierList }
 import ./rules
 import ./transcoder { Direction, Transcoder }
+import ./utf8_book { Utf8Book }
 
 // Gives each rare name character that's typed as a description of its parts one code.
 type Command =
@@ -18,12 +19,13 @@ type Command =
   | decode(Transcode)  // turn Zupu into UTF-8
 
 data Convert {
-  book: cli.File?,  // the book, in Zupu (default: standard input)
+  book: cli.File?,  // the book (default: standard input)
   list: cli.File,  // where to save the list of characters to be drawn
   components: cli.File?,  // the table of known components, in UTF-8
   earlier: cli.File?,  // the last edition's list, whose codes are kept
   new: cli.File?,  // where to save a list of just the characters that this run adds
   max_codes: Capacity = max_codes,  // give out at most N codes, counting the earlier ones
+  utf8: Bool,  // read and write the book in UTF-8, and not in Zupu
 }
 
 data Transcode {
@@ -125,7 +127,8 @@ fn convert(options: Convert) -> Exit {
     print_converted.calls.size == 1 and print_converted returned result
   }
 
-  claim before print_converted(_, fresh) {
+  claim before print_converted(_, _, is_utf8) { is_utf8 == options.utf8 }
+  claim before print_converted(_, fresh, _) {
     any Converter.new(table, start) returned _ {
       is_table_for(options, table)
         and is_start_for(options, table, start)
@@ -154,7 +157,7 @@ fn convert(options: Convert) -> Exit {
   // The saves begin first, so that a file that can't be written stops the run before any output.
   // The list's ends last, so that it stays as it was if the new rows can't be saved.
   io.save_with(options.list.path(), add_to_list => save_if_named(options.new, add_to_new => {
-    exit = print_converted(io.reader_or_stdin(options.book?.path()), edit converter)
+    exit = print_converted(io.reader_or_stdin(options.book?.path()), edit converter, options.utf8)
     converter.dictionary.write_list(add_to_list)
     if options.new is not none { converter.dictionary.write_new_rows(add_to_new) }
   }))
@@ -180,7 +183,7 @@ fn read_earlier(path: Path, known: Components, capacity: Capacity) -> Dictionary
   list.finish()
 }
 
-fn print_converted(take input: io.Reader, edit converter: Converter) -> Exit {
+fn print_converted(take input: io.Reader, edit converter: Converter, is_utf8: Bool) -> Exit {
   proved require input.position() == 0 and input.end == system.no_limit
   claim never uses files except [files.read]
 
@@ -195,7 +198,7 @@ fn print_converted(take input: io.Reader, edit converter: Converter) -> Exit {
     }
   }
 
-  var reader = input, output = Output {}, exit = Exit.clean
+  var reader = input, utf8 = Utf8Book(), output = Output {}, exit = Exit.clean
   spec var printed: List<u8> = [], notes: List<rules.Note> = []
   loop {
     invariant reader.name == (old input).name and reader.end == system.no_limit
@@ -210,20 +213,25 @@ fn print_converted(take input: io.Reader, edit converter: Converter) -> Exit {
     }
 
     is_last = reader.fill(1) == 0
-    converter.feed(reader.buffered(), is_last, edit output)
+    if is_utf8 {
+      output = utf8.feed(edit converter, reader.buffered(), is_last)
+    } else {
+      converter.feed(reader.buffered(), is_last, edit output)
+    }
+
     if not output.reports.is_empty() { exit = :reported }
     spec printed += output.book
     spec notes += output.notes()
-    flush(edit output)
+    flush(edit output, if is_utf8 { "UTF-8" } else { "Zupu" })
     if is_last { return exit }
     reader.skip(reader.buffered().size)
   }
 }
 
-fn flush(edit output: Output) {
+fn flush(edit output: Output, encoding_name: Str) {
   io.write_stdout(output.book)
   if not output.reports.is_empty() {
-    write_reports(output.reports.map(report => "zupu: {report.message()}\n").join(""))
+    write_reports(output.reports.map(report => "zupu: {report.message(encoding_name)}\n").join(""))
   }
 
   output.book.clear()

@@ -392,6 +392,105 @@ test "a list is in use until its edition has ended, however that ends" with scen
   })
 }
 
+test "--utf8 converts the sample and its next edition, each in one step" with scenarios {
+  with_tool(() => {
+    write_file("known", "林 ⿰木木\n森 ⿱木林\n")
+    write_file(
+      "book",
+      "陳氏族譜\n十七世⿰王森公，字德遠。\n長子⿰口土，次子⿰口士。\n"
+        + "⿰王⿱木林公葬於祖山。\n三子⿱⿰日，早卒。\n",
+    )
+    convert_utf8 = "convert --utf8 --list list --components known"
+    expect run_command("{convert_utf8} book") == CommandResult {
+      exit_code: 1,
+      stdout: "陳氏族譜\n十七世\u{F0000}公，字德遠。\n長子\u{F0001}，次子\u{F0002}。\n"
+        + "\u{F0000}公葬於祖山。\n三子⿱⿰日，早卒。\n",
+      stderr: "zupu: line 5, byte 127: ⿱⿰日 is unfinished: "
+        + "⿰ needs 1 more part, then ⿱ needs 1 more part\n",
+    }
+
+    corrected = "始祖⿰火土，\u{F0002}，⿰王⿱木⿰木木。\n三子⿱⿰日月木，早卒。\n"
+    expect run_command("{convert_utf8} --earlier list --new new", input: corrected)
+      == CommandResult { stdout: "始祖\u{F0003}，\u{F0002}，\u{F0000}。\n三子\u{F0004}，早卒。\n" }
+    expect read_file("new")
+      == "{header}U+F0003\t⿰火土\t1\t1\t⿰火土\nU+F0004\t⿱⿰日月木\t1\t2\t⿱⿰日月木\n"
+  })
+}
+
+fn run_utf8(input: Str, options: Str = "") -> CommandResult {
+  run_command("convert --utf8 --list list {options}", input: input)
+}
+
+fn reported(stdout: Str, message: Str) -> CommandResult {
+  CommandResult { exit_code: 1, stdout, stderr: "zupu: {message}\n" }
+}
+
+test "--utf8 keeps variants apart, and other text as it was" with scenarios {
+  with_tool(() => {
+    expect run_utf8("Chén 진 𠀀：⿰王𠀀，⿰王𠀀\u{E0100}，⿰王𠀀\u{FE00}，㇯木一，⿰王𠀀")
+      == CommandResult {
+        stdout: "Chén 진 𠀀：\u{F0000}，\u{F0001}，\u{F0002}，\u{F0003}，\u{F0000}",
+      }
+
+    for book in ["", "\u{FEFF}"] { expect run_utf8(book) == CommandResult { stdout: book } }
+  })
+}
+
+test "--utf8 counts the UTF-8 book's bytes, even those of a byte order mark" with scenarios {
+  with_tool(() => {
+    unfinished = "⿱日 is unfinished: ⿱ needs 1 more part"
+    expect run_utf8("長子⿰口土，三子⿱日。")
+      == reported("長子\u{F0000}，三子⿱日。", "line 1, byte 24: {unfinished}")
+    expect run_utf8("\u{FEFF}é⿰口土\r\n𠀀⿱日\r\n")
+      == reported("\u{FEFF}é\u{F0000}\r\n𠀀⿱日\r\n", "line 2, byte 20: {unfinished}")
+    expect run_utf8("⿰口土，⿰口士，⿰口土\n", "--max-codes 1") == reported(
+      "\u{F0000}，⿰口士，\u{F0000}\n",
+      "line 1, byte 12: ⿰口士 has no code: the dictionary is full",
+    )
+
+    refusal = "this is already a code, so convert the book as it was typed"
+    expect run_utf8("\u{F0000}公\n") == failure("line 1, byte 0: {refusal}")
+    expect run_utf8("é⿰口土\u{F0000}").stderr == "zupu: line 1, byte 11: {refusal}\n"
+  })
+}
+
+test "--utf8 still measures an entry in Zupu" with scenarios {
+  with_tool(() => {
+    fits = "{"⿾".repeat(1021)}木"
+    expect run_utf8("{fits}\n⿾{fits}\n") == reported(
+      "\u{F0000}\n⿾{fits}\n",
+      "line 2, byte 3067: a description has no code: it expands to more than 1024 bytes",
+    )
+  })
+}
+
+test "--utf8 doesn't give the plain form's code to a variant with a torn selector" with scenarios {
+  with_tool(() => {
+    kept = concat([",⿰王邊", [0xF3, 0xA0, 0x84], "\n"])
+    write_file("book", concat(["⿰王邊", kept]))
+    process = start_command("convert book --utf8 --list list")
+    expect process.wait_for_exit(1m) == 1
+    expect process.stdout_bytes() == concat(["\u{F0000}", kept])
+    expect process.stderr().lines() == [
+      "zupu: line 1, byte 10: ⿰王邊 has no code: damaged bytes follow it",
+      "zupu: line 1, byte 19: these bytes aren't UTF-8",
+    ]
+    expect read_file("list") == "{header}U+F0000\t⿰王邊\t1\t1\t⿰王邊\n"
+  })
+}
+
+test "a list that's made in either encoding serves as the earlier one in the other" with scenarios {
+  with_tool(() => {
+    expect run_utf8("⿰口土") == CommandResult { stdout: "\u{F0000}" }
+    expect run_on("convert --earlier list --list list", "⿰王林⿰口土")
+      == CommandResult { stdout: "\u{F0001}\u{F0000}" }
+    in_zupu = read_file("list")
+    expect run_utf8("⿰王林⿰口土", "--earlier list")
+      == CommandResult { stdout: "\u{F0001}\u{F0000}" }
+    expect read_file("list") == in_zupu
+  })
+}
+
 test "encode and decode carry text to and from UTF-8" with scenarios {
   with_tool(() => {
     expect run_on("encode known") == CommandResult { stdout: "林 ⿰木木" }

@@ -17,7 +17,7 @@ pub type Problem =
 
 pub data Report { place: Place, problem: Problem }
 
-pub fn Report.message(self) -> Text {
+pub fn Report.message(self, encoding_name: Str) -> Text {
   reason = match @problem {
     :unfinished(typed) => {
       needs = description.needs(typed).map(need => "{need.operator} needs {more(need.parts)}")
@@ -27,7 +27,7 @@ pub fn Report.message(self) -> Text {
     :dictionary_full(typed) => "{typed} has no code: the dictionary is full"
     :too_long(0) => "a description has no code: it expands to more than {max_form_bytes} bytes"
     :too_long(parts) => "a very long description is unfinished: it needs {more(parts)}"
-    :damaged => "these bytes aren't Zupu"
+    :damaged => "these bytes aren't {encoding_name}"
   }
 
   "{@place.describe()}: {reason}"
@@ -37,10 +37,10 @@ fn more(parts: Int) -> Text { parts.with_noun("more part", "more parts") }
 
 test "a message says where the problem is, and what's missing" {
   place = Place { line: 3, offset: 40 }
-  expect Report { place, problem: :unfinished("⿲⿱日") }.message()
+  expect Report { place, problem: :unfinished("⿲⿱日") }.message("Zupu")
     == "line 3, byte 40: ⿲⿱日 is unfinished: ⿱ needs 1 more part, then ⿲ needs 2 more parts"
-  expect Report { place, problem: :too_long(0) }.message()
+  expect Report { place, problem: :too_long(0) }.message("Zupu")
     == "line 3, byte 40: a description has no code: it expands to more than 1024 bytes"
-  expect Report { place, problem: :too_long(7) }.message()
+  expect Report { place, problem: :too_long(7) }.message("Zupu")
     == "line 3, byte 40: a very long description is unfinished: it needs 7 more parts"
 }
