@@ -6,6 +6,9 @@ import ./converter { CodeInBook, Converter, Output }
 import ./dictionary { Dictionary }
 import ./earlier { BadList, EarlierList }
 import ./report { Place, Problem, Report }
+import ./utf8_book { Utf8Book }
+
+type Encoding = zupu | utf8
 
 table Symbol | text: Str   | bytes: [u8]              | arity: Int {
   mirror     | "⿾"        | [0x8E]                   | 1
@@ -20,6 +23,7 @@ table Symbol | text: Str   | bytes: [u8]              | arity: Int {
   selector   | "\u{FE00}"  | [0xAF, 0xF8, 0xC0]       | 0
   selector_2 | "\u{E01EF}" | [0xB3, 0xD0, 0xC7, 0xEF] | 0
   stop       | "。"        | [0xA3, 0xC0, 0xC2]       | 0
+  accented   | "é"         | [0xA0, 0xC3, 0xE9]       | 0
   newline    | "\n"        | [0x0A]                   | 0
   garbage    | ""          | [0x9F, 0xFF]             | 0
   torn       | ""          | [0xA6, 0xDC]             | 0
@@ -62,7 +66,25 @@ fn parse_part(book: [Symbol], at: Int, known: [Definition]) -> Parsed {
 
 fn as_text(symbols: [Symbol]) -> Text { symbols.map(symbol => symbol.text).join("") }
 
-fn as_bytes(symbols: [Symbol]) -> List<u8> { symbols.flat_map(symbol => copy symbol.bytes) }
+fn as_bytes(symbols: [Symbol], encoding: Encoding) -> List<u8> {
+  symbols.flat_map(symbol => spelling(symbol, encoding))
+}
+
+fn spelling(symbol: Symbol, encoding: Encoding) -> List<u8> {
+  if encoding is :zupu { return symbol.bytes }
+  match symbol {
+    :garbage => [0xFF, 0x80]
+    :torn => [0xE6, 0x9C]
+    else => symbol.text.bytes
+  }
+}
+
+fn code_bytes(number: Int, encoding: Encoding) -> List<u8> {
+  match encoding {
+    :zupu => [0xB3, 0xE0, 0xC0, u8(0xC0 + number)]
+    :utf8 => [0xF3, 0xB0, 0x80, u8(0x80 + number)]
+  }
+}
 
 // Only the operators are shorter in Zupu than in UTF-8.
 fn size_of(form: Str) -> Int {
@@ -126,7 +148,13 @@ fn list_of(rows: [Row], coded: [Use], first: Int) -> Text {
 data Edition { output: Output, list: Text, new_list: Text }
 
 // `rows` begins as the earlier list's, and the book has no codes but theirs.
-fn model(book: [Symbol], known: [Definition], capacity: Int, edit rows: List<Row>) -> Edition {
+fn model(
+  book: [Symbol],
+  encoding: Encoding,
+  known: [Definition],
+  capacity: Int,
+  edit rows: List<Row>,
+) -> Edition {
   first_new = rows.size
   var output = Output {}, forms = rows.map(row => expanded(row.form, known)), coded = List<Use>()
   var at = 0, place = Place { line: 1, offset: 0 }
@@ -158,8 +186,8 @@ fn model(book: [Symbol], known: [Definition], capacity: Int, edit rows: List<Row
       problem = :damaged
     }
 
-    bytes = as_bytes(book[at..end])
-    output.book += if number is some(n) { [0xB3, 0xE0, 0xC0, u8(0xC0 + n)] } else { bytes }
+    bytes = as_bytes(book[at..end], encoding)
+    output.book += if number is some(n) { code_bytes(n, encoding) } else { bytes }
     if number is some(n) { coded.push(Use { number: n, line: place.line }) }
     if problem is some(found) { output.reports.push(Report { place, problem: found }) }
     place.line += Int(book[at] == :newline)
@@ -244,7 +272,14 @@ const trees: List<Definition> = [
   Definition { component: :wood, body: [:beside, :tree, :tree] },
 ]
 
-fn convert(book: [u8], known: [Definition], capacity: Capacity, last: Str?, cuts: [u8]) -> Edition {
+fn convert(
+  book: [u8],
+  encoding: Encoding,
+  known: [Definition],
+  capacity: Capacity,
+  last: Str?,
+  cuts: [u8],
+) -> Edition {
   table = components.parse(table_text(known))
   var start = Dictionary(capacity)
   if last is some(text) {
@@ -253,14 +288,21 @@ fn convert(book: [u8], known: [Definition], capacity: Capacity, last: Str?, cuts
     start = reading.finish()
   }
 
-  var real = Converter(table, start), output = Output {}, at = 0
-  for cut in cuts {
-    piece = book[at..].first_items(cut)
-    real.feed(piece, false, edit output)
+  var real = Converter(table, start), utf8 = Utf8Book(), output = Output {}, at = 0
+  for number in 0..=cuts.size {
+    piece = book[at..].first_items(if cuts.get(number) is some(cut) { Int(cut) } else { book.size })
+    is_last = number == cuts.size
+    if encoding is :utf8 {
+      settled = utf8.feed(edit real, piece, is_last)
+      output.book += settled.book
+      output.reports += settled.reports
+    } else {
+      real.feed(piece, is_last, edit output)
+    }
+
     at += piece.size
   }
 
-  real.feed(book[at..], true, edit output)
   var list = List<u8>(), new_list = List<u8>()
   real.dictionary.write_list(line => list.extend(line))
   real.dictionary.write_new_rows(line => new_list.extend(line))
@@ -275,9 +317,11 @@ test "the book, the reports and the list agree with the model's, however the boo
 ) {
   for known in [trees, sound_table(proposals)] {
     symbols = passages.flat_map(passage => symbols_of(passage, known))
-    var rows = List<Row>()
-    expect convert(as_bytes(symbols), known, capacity, none, cuts)
-      == model(symbols, known, capacity, edit rows)
+    for encoding in Encoding.all {
+      var rows = List<Row>()
+      expect convert(as_bytes(symbols, encoding), encoding, known, capacity, none, cuts)
+        == model(symbols, encoding, known, capacity, edit rows)
+    }
   }
 }
 
@@ -291,6 +335,7 @@ data Correction {
   may_have_stray_codes: Bool,
   table_size: PartIndex,
   capacity: Capacity,
+  encoding: Encoding,
 }
 
 type Corrections = List<Correction> where it.size <= 5
@@ -329,17 +374,19 @@ test "each edition agrees with the model's, keeps the last one's codes, and conv
     for correction in corrections {
       (known, capacity) = (table.first_items(correction.table_size), correction.capacity)
       symbols = correction.book(table, rows.size)
-      book = as_bytes(symbols)
+      encoding = correction.encoding
+      book = as_bytes(symbols, encoding)
       if faulty_line(rows, known, capacity) is some(line) {
-        expect convert(book, known, capacity, last, cuts) fails BadList(bad) and bad.line == line
+        expect convert(book, encoding, known, capacity, last, cuts) fails BadList(bad)
+          and bad.line == line
       } else if symbols.any(symbol => codes.find(symbol) is some(number) and number >= rows.size) {
-        expect convert(book, known, capacity, last, cuts) fails CodeInBook { .. }
+        expect convert(book, encoding, known, capacity, last, cuts) fails CodeInBook { .. }
       } else {
-        edition = convert(book, known, capacity, last, cuts)
-        expect edition == model(symbols, known, capacity, edit rows)
+        edition = convert(book, encoding, known, capacity, last, cuts)
+        expect edition == model(symbols, encoding, known, capacity, edit rows)
         expect lasting_fields(edition.list).starts_with(lasting_fields(last))
 
-        again = convert(edition.output.book, known, capacity, edition.list, cuts)
+        again = convert(edition.output.book, encoding, known, capacity, edition.list, cuts)
         expect again.output.book == edition.output.book and again.list == edition.list
         last = edition.list
       }
