@@ -47,6 +47,12 @@ check("prose in a file", 25, 0, [], "convert book --list /dev/null")
 
 check("a report for each byte", 50, 1, repeated(zupu("⿰") + b"\xFF", 3))
 
+utf8 = "convert --utf8 --list /dev/null"
+check("UTF-8 prose", 25, 0, repeated(line.encode(), 100), utf8)
+check("an endless UTF-8 description", 25, 1, repeated("⿲".encode(), 100), utf8)
+check("endless UTF-8 damage", 25, 1, repeated(b"\xFF", 50), utf8)
+check("only mistakes in UTF-8", 50, 1, repeated("⿰".encode() + b"\xFF", 6), utf8)
+
 forms = (zupu("⿰") + zupu("⿾") * 1016 + zupu("木" + chr(0x20000 + i)) for i in range(2 * MAX_CODES))
 check("twice as many of the longest forms as there are codes", 200, 1, forms, "convert --list list")
 check(
