@@ -1,6 +1,8 @@
 // Carries text between UTF-8 and Zupu, a piece at a time, so that ordinary editors can be used.
 
-import ./encoding { Reading, Width, first_tail }
+part proofs/transcoder
+
+import ./encoding { Reading, Width, first_tail, reading, spelled }
 
 pub table Direction | source: Str {
   encode            | "UTF-8"
@@ -22,12 +24,30 @@ pub type Transcoder {
   pub readonly held: List<u8> = [],  // the start of a character that was cut off
   pub readonly marked_bytes: Int = 0,
 }
+  claim @held.size <= 3
+
+// What's still to be given out, if `rest` is to come.
+pub spec fn Transcoder.outcome(self, rest: [u8]) -> [u8] {
+  carried(@direction, @damage, @held + rest)
+}
 
 pub fn Transcoder.new(direction: Direction, damage: Damage) -> Transcoder {
+  claim every input: List<u8> { result.outcome(input) == carried(direction, damage, input) }
+
   Transcoder { direction, damage }
 }
 
 pub fn Transcoder.feed(edit self, piece: [u8], is_last: Bool) -> List<u8> {
+  claim terminates
+  claim result.size <= 3 * (piece.size + 3)
+
+  // Where the piece ends makes no difference, and the last one leaves nothing back.
+  claim every rest: List<u8> {
+    is_last or (old self).outcome(piece + rest) == result + @outcome(rest)
+  }
+
+  claim if is_last { (old self).outcome(piece) == result }
+
   // Each direction gets a loop of its own, for speed.
   match @direction {
     :encode => @carry(:encode, piece, is_last)
@@ -41,9 +61,17 @@ inline fn Transcoder.carry(
   piece: [u8],
   is_last: Bool,
 ) -> List<u8> {
+  claim @direction == old @direction and @damage == old @damage
+  claim is_on_course(direction, @damage, old @held + piece, is_last, result, @held)
+  claim if is_last { @held.is_empty() }
+
   input = concat([@held, piece])
   var rest = input[..], output = List<u8>()
   while not rest.is_empty() {
+    invariant is_on_course(direction, @damage, input, is_last, output, rest)
+    decreases rest.size
+
+    proof first_step_is_final(direction, @damage, rest)
     width = match direction.read_first(rest) {
       :character(character, size) => {
         direction.write(edit output, character)
@@ -68,6 +96,14 @@ inline fn Transcoder.carry_damage(
   is_last: Bool,
   edit output: List<u8>,
 ) -> Width? {
+  proved require input.size > 0 and direction.reading(input) is not :character(_, _)
+  claim self == Transcoder { ..old self, marked_bytes: @marked_bytes }
+  claim (result is none) == (not is_last and is_half_an_escape(direction, @damage, input))
+  claim if result is some(width) {
+    step = first_step(direction, @damage, input)
+    width == step.size and output == old output + step.output
+  }
+
   first = input[0]
   if @damage is :escaped and direction is :encode {
     output.extend([first_escape + (first - 0x80) / 64, first_tail + first % 64])
@@ -104,6 +140,8 @@ inline fn Direction.write(self, edit output: List<u8>, character: Char) {
 
 // What doesn't decode is only called damaged once there are bytes enough for any character.
 inline fn read_utf8(bytes: [u8]) -> Reading {
+  claim result == utf8_reading(bytes)
+
   match bytes.decode_char(0) {
     some((character, width)) => :character(character, width)
     none => if bytes.size < 4 { :cut_off } else { :damaged }
@@ -112,6 +150,8 @@ inline fn read_utf8(bytes: [u8]) -> Reading {
 
 // A Text would do this, but it can't hold damaged bytes.
 inline fn write_utf8(edit output: List<u8>, character: Char) {
+  claim output == old output + utf8_of(Int(character))
+
   point = Int(character)
   if point < 0x80 {
     output.push(u8(point))
@@ -126,3 +166,28 @@ inline fn write_utf8(edit output: List<u8>, character: Char) {
 }
 
 fn continuation(bits: Size) -> u8 { u8(0x80 + bits % 64) }
+
+// What a whole input comes to, with no thought for streaming.
+pub spec fn carried(direction: Direction, damage: Damage, input: [u8]) -> [u8] {
+  decreases input.size
+
+  if input.size == 0 { return [] }
+  step = first_step(direction, damage, input)
+  step.output + carried(direction, damage, input[step.size..])
+}
+
+pub spec fn encoded(utf8: [u8]) -> [u8] { carried(:encode, :escaped, utf8) }
+
+pub spec fn decoded(zupu: [u8]) -> [u8] { carried(:decode, :escaped, zupu) }
+
+// Undamaged text gets its one Zupu spelling, whatever would have become of damage.
+pub proof fn text_gets_its_spelling(damage: Damage, text: [u8]) {
+  require is_utf8(text)
+  decreases text.size
+  claim carried(:encode, damage, text) == encoding.spelled_text(text)
+
+  if text.size > 0 {
+    utf8_rest(text)
+    text_gets_its_spelling(damage, text[utf8_width(text[0])..])
+  }
+}
