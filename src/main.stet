@@ -183,14 +183,22 @@ fn read_earlier(path: Path, known: Components, capacity: Capacity) -> Dictionary
   list.finish()
 }
 
+spec fn outcome_of(converter: Converter, book: [u8], is_utf8: Bool) -> rules.Outcome {
+  if is_utf8 {
+    utf8_book.from_zupu(converter.outcome(Output {}, transcoder.encoded(book)))
+  } else {
+    converter.outcome(Output {}, book)
+  }
+}
+
 fn print_converted(take input: io.Reader, edit converter: Converter, is_utf8: Bool) -> Exit {
   proved require input.position() == 0 and input.end == system.no_limit
   claim never uses files except [files.read]
 
   // What's printed, what's left to be listed and the exit code are those of the whole book.
   claim every book: List<u8> {
-    whole = (old converter).outcome(Output {}, book)
-    if succeeds and io.holds(input.name, book) {
+    whole = outcome_of(old converter, book, is_utf8)
+    if succeeds and io.holds(input.name, book) and (not is_utf8 or utf8_book.is_covered(book)) {
       io.printed() == whole.book
         and converter.dictionary.listing() == whole.listing
         and result == if whole.notes.is_empty() { Exit.clean } else { Exit.reported }
@@ -205,10 +213,14 @@ fn print_converted(take input: io.Reader, edit converter: Converter, is_utf8: Bo
     invariant output == Output {} and io.printed() == printed
     invariant exit == if notes.is_empty() { Exit.clean } else { Exit.reported }
     invariant every book: List<u8> {
-      if io.holds(reader.name, book) {
+      if io.holds(reader.name, book) and (not is_utf8 or utf8_book.is_covered(book)) {
         reader.position() <= book.size
-          and (old converter).outcome(Output {}, book)
-            == converter.outcome(output, book[reader.position()..]).following(printed, notes)
+          and outcome_of(old converter, book, is_utf8)
+            == if is_utf8 {
+              utf8.outcome(converter, book[reader.position()..]).following(printed, notes)
+            } else {
+              converter.outcome(output, book[reader.position()..]).following(printed, notes)
+            }
       }
     }
 
@@ -221,7 +233,7 @@ fn print_converted(take input: io.Reader, edit converter: Converter, is_utf8: Bo
 
     if not output.reports.is_empty() { exit = :reported }
     spec printed += output.book
-    spec notes += output.notes()
+    spec notes += if is_utf8 { utf8_book.without_offsets(output.notes()) } else { output.notes() }
     flush(edit output, if is_utf8 { "UTF-8" } else { "Zupu" })
     if is_last { return exit }
     reader.skip(reader.buffered().size)

@@ -46,7 +46,9 @@ pub fn Transcoder.feed(edit self, piece: [u8], is_last: Bool) -> List<u8> {
     is_last or (old self).outcome(piece + rest) == result + @outcome(rest)
   }
 
-  claim if is_last { (old self).outcome(piece) == result }
+  claim if is_last {
+    (old self).outcome(piece) == result and @outcome([]).is_empty()
+  }
 
   // Each direction gets a loop of its own, for speed.
   match @direction {
@@ -170,6 +172,7 @@ fn continuation(bits: Size) -> u8 { u8(0x80 + bits % 64) }
 // What a whole input comes to, with no thought for streaming.
 pub spec fn carried(direction: Direction, damage: Damage, input: [u8]) -> [u8] {
   decreases input.size
+  claim result.size <= 3 * input.size
 
   if input.size == 0 { return [] }
   step = first_step(direction, damage, input)

@@ -1,9 +1,12 @@
 // Converts a UTF-8 book a piece at a time. Each piece is encoded, converted and decoded, so the
 // converter only sees Zupu, and gives the same codes as it would to a Zupu book.
 
+import ./components { Components }
 import ./converter { CodeInBook, Converter, Output }
+import ./dictionary { Listing, max_form_bytes }
 import ./report { Place }
-import ./transcoder { Transcoder }
+import ./rules { Note, Outcome, Spot }
+import ./transcoder { Transcoder, decoded, encoded }
 
 // Damage is escaped. A U+FFFD would lose those bytes, and let the name before them have a code.
 pub type Utf8Book {
@@ -13,10 +16,70 @@ pub type Utf8Book {
   overlong_offset: Int = 0,  // where the converter's overlong description began, if it has one
 }
 
-pub fn Utf8Book.new() -> Utf8Book { Utf8Book {} }
+// What the rest of the conversion comes to, if `rest` is to come.
+pub spec fn Utf8Book.outcome(self, converter: Converter, rest: [u8]) -> Outcome {
+  opaque
+  in_zupu = converter.outcome(Output {}, @encoder.outcome(rest))
+  Outcome { ..in_zupu, book: @decoder.outcome(in_zupu.book), notes: without_offsets(in_zupu.notes) }
+}
+
+// The converter's claims cover any Zupu that fits a List, 2^48 bytes, and encoding can add bytes.
+pub spec fn is_covered(book: [u8]) -> Bool { book.size <= 1 << 46 }
+
+// A report's byte in a UTF-8 book is only tested.
+pub spec fn without_offsets(notes: [Note]) -> [Note] {
+  notes.map(note => Note { ..note, spot: Spot { line: note.spot.line } })
+}
+
+// What converting a UTF-8 book gives, from what converting it in Zupu does.
+pub spec fn from_zupu(outcome: Outcome) -> Outcome {
+  Outcome { ..outcome, book: decoded(outcome.book), notes: without_offsets(outcome.notes) }
+}
+
+pub fn Utf8Book.new() -> Utf8Book {
+  claim every converter: Converter {
+    every book: List<u8> {
+      result.outcome(converter, book) == from_zupu(converter.outcome(Output {}, encoded(book)))
+    }
+  }
+
+  Utf8Book {}
+}
 
 // Returns all that this piece settles. Every piece of a book must go to the same converter.
 pub fn Utf8Book.feed(edit self, edit converter: Converter, piece: [u8], is_last: Bool) -> Output {
+  // Where the piece ends makes no difference to the outcome, and the last one leaves nothing back.
+  claim if succeeds and not is_last {
+    every rest: List<u8> {
+      if is_covered(rest) {
+        (old self).outcome(old converter, piece + rest)
+          == @outcome(converter, rest).following(result.book, without_offsets(result.notes()))
+      }
+    }
+  }
+
+  claim if succeeds and is_last {
+    (old self).outcome(old converter, piece) == Outcome {
+      listing: converter.dictionary.listing(),
+      book: result.book,
+      notes: without_offsets(result.notes()),
+    }
+  }
+
+  claim if fails {
+    every rest: List<u8> {
+      if is_covered(rest) and (rest.size == 0 or not is_last) {
+        (old self).outcome(old converter, piece + rest).holds_stray_code
+      }
+    }
+  }
+
+  // What a piece gives out is in proportion to its size.
+  claim terminates
+  claim if succeeds {
+    max(result.book.size, result.reports.size) <= 9 * piece.size + 4 * max_form_bytes
+  }
+
   var ruler = Ruler {
     zupu: converter.held,
     zupu_start: converter.place.offset,
@@ -25,17 +88,31 @@ pub fn Utf8Book.feed(edit self, edit converter: Converter, piece: [u8], is_last:
   }
 
   @size += piece.size
-  encoded = @encoder.feed(piece, is_last)
-  ruler.zupu.extend(encoded)
+  zupu = @encoder.feed(piece, is_last)
+  ruler.zupu.extend(zupu)
+  prove every rest: List<u8> {
+    if rest.size == 0 or not is_last {
+      (old self).encoder.outcome(piece + rest) == zupu + @encoder.outcome(rest)
+    }
+  }
 
   var output = Output {}
-  converter.feed(encoded, is_last, edit output) catch code {
+  converter.feed(zupu, is_last, edit output) catch code {
     fail CodeInBook { place: Place { ..code.place, offset: ruler.locate(code.place.offset) } }
   }
 
+  spec in_zupu = output
   for edit found in output.reports { found.place.offset = ruler.locate(found.place.offset) }
+  prove without_offsets(output.notes()) == without_offsets(in_zupu.notes())
   if converter.overlong_place() is some(place) { @overlong_offset = ruler.locate(place.offset) }
   output.book = @decoder.feed(output.book, is_last)
+  prove every rest: List<u8> {
+    to_come = @encoder.outcome(rest)
+    converter.outcome(Output {}, to_come).book.size <= converter.held.size + to_come.size
+  } by {
+    converter.never_lengthens(@encoder.outcome(rest))
+  }
+
   output
 }
 

@@ -317,3 +317,23 @@ proof fn continues_overlong(
     description.reach_ignores_cuts(input, rest, tally)
   }
 }
+
+pub proof fn Converter.never_lengthens(self, rest: [u8]) {
+  spec input = @held + rest
+  claim @outcome(Output {}, rest).book.size <= input.size
+
+  size = if @overlong is some(overlong) { reach(input, overlong.progress.tally()).size } else { 0 }
+  rules_never_lengthen(@components, moved(@context(0), size, 0), input[size..])
+}
+
+proof fn rules_never_lengthen(known: Components, context: Context, book: [u8]) {
+  decreases book.size
+  claim converted_from(known, context, book).book.size <= book.size
+
+  if book.size > 0 {
+    first = rules.first_passage(book, context.spot)
+    description.scanned_is_finished(book)
+    if first.kind is :description(0) { description.finished_has_four_bytes(first.typed) }
+    rules_never_lengthen(known, context.after(known, first), book[first.typed.size..])
+  }
+}
