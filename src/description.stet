@@ -224,7 +224,7 @@ pub proof fn has_no_newline(bytes: [u8], tally: Tally) {
   }
 }
 
-proof fn reach_needs_no_more(bytes: [u8], tally: Tally) {
+pub proof fn reach_needs_no_more(bytes: [u8], tally: Tally) {
   spec found = reach(bytes, tally)
 
   decreases bytes.size

@@ -29,6 +29,8 @@ spec fn Direction.spelled(self, character: Char) -> [u8] {
   if self is :encode { spelled(character) } else { utf8_of(Int(character)) }
 }
 
+pub spec fn escape(byte: u8) -> [u8] { [0x9C + byte / 64, 0xC0 + byte % 64] }
+
 // How many bytes the first character, damaged byte or escape takes, and what's written for it.
 spec data Step { size: Int, output: List<u8> }
 
@@ -39,7 +41,7 @@ spec fn first_step(direction: Direction, damage: Damage, input: [u8]) -> Step {
   if direction.reading(input) is :character(character, width) {
     Step { size: width, output: direction.spelled(character) }
   } else if damage is :escaped and direction is :encode {
-    Step { size: 1, output: [0x9C + input[0] / 64, 0xC0 + input[0] % 64] }
+    Step { size: 1, output: escape(input[0]) }
   } else if damage is :escaped and input.size > 1 and input[0] is 0x9E | 0x9F {
     Step { size: 2, output: [(input[0] - 0x9C) * 64 + input[1] % 64] }
   } else {
@@ -81,5 +83,40 @@ proof fn first_step_is_final(direction: Direction, damage: Damage, input: [u8]) 
     }
   } by {
     encoding.reading_is_final(input, more)
+  }
+}
+
+pub proof fn carries_a_character(character: Char, rest: [u8]) {
+  spec utf8 = utf8_of(Int(character))
+  claim encoded(utf8 + rest) == spelled(character) + encoded(rest)
+  claim decoded(spelled(character) + rest) == utf8 + decoded(rest)
+
+  prove utf8_reading(utf8 + rest) is :character(found, width)
+    and found == character
+    and width == utf8.size
+  encoding.reads_its_spelling(character, rest)
+}
+
+pub proof fn carries_an_escape(byte: u8, rest: [u8]) {
+  require byte >= 0x80
+  claim encoded([byte]) == escape(byte) and reading(escape(byte)) is :damaged
+  claim decoded(escape(byte) + rest) == [byte] + decoded(rest)
+}
+
+// A character is still that character once it's encoded, and damage is still damage.
+pub proof fn encodes_its_start(utf8: [u8]) {
+  claim encoding.is_damage_next(encoded(utf8)) == (utf8.size > 0 and not utf8_whole(utf8, 0))
+  claim if utf8_reading(utf8) is :character(first, width) {
+    encoded(utf8) == spelled(first) + encoded(utf8[width..])
+      and reading(encoded(utf8)) is :character(found, size)
+      and found == first
+      and size == spelled(first).size
+  } else {
+    reading(encoded(utf8)) is not :character(_, _)
+      and (utf8.size == 0 or encoded(utf8) == escape(utf8[0]) + encoded(utf8[1..]))
+  }
+
+  if utf8_reading(utf8) is :character(first, width) {
+    encoding.reads_its_spelling(first, encoded(utf8[width..]))
   }
 }
