@@ -70,6 +70,7 @@ inline fn Transcoder.carry(
   input = concat([@held, piece])
   var rest = input[..], output = List<u8>()
   while not rest.is_empty() {
+    // What's been written is final, whatever the next piece brings.
     invariant is_on_course(direction, @damage, input, is_last, output, rest)
     decreases rest.size
 
@@ -189,8 +190,5 @@ pub proof fn text_gets_its_spelling(damage: Damage, text: [u8]) {
   decreases text.size
   claim carried(:encode, damage, text) == encoding.spelled_text(text)
 
-  if text.size > 0 {
-    utf8_rest(text)
-    text_gets_its_spelling(damage, text[utf8_width(text[0])..])
-  }
+  if text.size > 0 { text_gets_its_spelling(damage, text[utf8_width(text[0])..]) }
 }

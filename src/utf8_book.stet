@@ -90,11 +90,6 @@ pub fn Utf8Book.feed(edit self, edit converter: Converter, piece: [u8], is_last:
   @size += piece.size
   zupu = @encoder.feed(piece, is_last)
   ruler.zupu.extend(zupu)
-  prove every rest: List<u8> {
-    if rest.size == 0 or not is_last {
-      (old self).encoder.outcome(piece + rest) == zupu + @encoder.outcome(rest)
-    }
-  }
 
   var output = Output {}
   converter.feed(zupu, is_last, edit output) catch code {

@@ -18,7 +18,6 @@ proof fn reaches_alike(book: [u8], tally: Tally, later: [u8]) {
   transcoder.encodes_its_start(book)
   if utf8_reading(book) is :character(first, width) and tally.after(role(first)) is some(next) {
     reaches_alike(book[width..], next, later)
-    prove book[..size] == utf8_of(Int(first)) + book[width..size]
     transcoder.carries_a_character(first, book[width..size])
     transcoder.carries_a_character(first, encoded(book[width..size]) + later)
   }
@@ -54,8 +53,6 @@ proof fn finished_lacks_no_part(zupu: [u8], spot: Spot) {
   spec first = first_passage(zupu, spot)
   claim is_finished(first.typed) == (first.kind is :description(0))
 
-  encoding.reading_is_final(first.typed, zupu[first.typed.size..])
-  description.scanned_is_finished(zupu)
   description.reach_needs_no_more(zupu, Tally {})
 }
 
