@@ -156,12 +156,12 @@ inline fn write_utf8(edit output: List<u8>, character: Char) {
   claim output == old output + utf8_of(Int(character))
 
   point = Int(character)
-  if point < 0x80 {
+  if 0x800 <= point < 0x10000 {  // Han comes first, for speed.
+    output.extend([u8(0xE0 + point / 4096), continuation(point / 64), continuation(point)])
+  } else if point < 0x80 {
     output.push(u8(point))
   } else if point < 0x800 {
     output.extend([u8(0xC0 + point / 64), continuation(point)])
-  } else if point < 0x10000 {
-    output.extend([u8(0xE0 + point / 4096), continuation(point / 64), continuation(point)])
   } else {
     lead = u8(0xF0 + point / 262_144)
     output.extend([lead, continuation(point / 4096), continuation(point / 64), continuation(point)])
