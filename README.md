@@ -7,14 +7,12 @@ code, and lists the characters to be drawn. All other text is unchanged.
 ## Running it
 
     stet build -o tmp/zupu
-    tmp/zupu encode sample/book.txt > tmp/book.zp
-    tmp/zupu convert tmp/book.zp --components sample/components.txt --list tmp/draw.tsv > tmp/out.zp
-    tmp/zupu decode tmp/out.zp
+    tmp/zupu convert sample/book.txt --utf8 --components sample/components.txt \
+      --list tmp/draw.tsv > tmp/out.txt
 
-`convert` reads and writes the Zupu encoding, below. `encode` and `decode` go from and to UTF-8.
-Each reads standard input if no file is named. The sample has one mistake, which is kept as typed:
+The sample has one mistake, which is kept as typed. Its byte is counted from 0 in sample/book.txt:
 
-    zupu: line 5, byte 117: ⿱⿰日 is unfinished: ⿰ needs 1 more part, then ⿱ needs 1 more part
+    zupu: line 5, byte 127: ⿱⿰日 is unfinished: ⿰ needs 1 more part, then ⿱ needs 1 more part
 
 The list is UTF-8, with tabs. Here ⿰王森 and ⿰王⿱木林 share a code, and the two sons don't:
 
@@ -27,13 +25,27 @@ The exit code is 0 if all is well, 1 if the output is complete but something was
 the run failed, in which case discard its output. Without `--earlier`, codes are numbered afresh in
 each run, so `cat` a book's volumes into one run, and convert the book as it was typed.
 
+## UTF-8 or Zupu
+Without `--utf8`, `convert` reads and writes the Zupu encoding, below, and reports count its bytes.
+`encode` and `decode` go from and to UTF-8. Each command reads standard input if no file is named.
+
+    tmp/zupu encode sample/book.txt > tmp/book.zp
+    tmp/zupu convert tmp/book.zp --components sample/components.txt --list tmp/draw.tsv > tmp/out.zp
+    tmp/zupu decode tmp/out.zp
+
+A book gets the same codes and list either way, so each edition may use either. A byte order mark is
+text like any other: it's kept, and its bytes count.
+
+**Convert a damaged UTF-8 book with `--utf8`.** That keeps and reports the bytes that aren't UTF-8,
+and any name that runs into them. `encode` turns them into U+FFFD, and the name then gets a code.
+
 ## A second edition
 Once the font is drawn, give each run the last one's list, so that no code moves. You can correct
 the book as it was typed, or the converted one. This finishes the third son's name:
 
-    tmp/zupu decode tmp/out.zp | sed 's/⿱⿰日/⿱⿰日月木/' | tmp/zupu encode > tmp/corrected.zp
-    tmp/zupu convert tmp/corrected.zp --components sample/components.txt \
-      --earlier tmp/draw.tsv --list tmp/draw.tsv --new tmp/new.tsv > tmp/second.zp
+    sed 's/⿱⿰日/⿱⿰日月木/' tmp/out.txt > tmp/corrected.txt
+    tmp/zupu convert tmp/corrected.txt --utf8 --components sample/components.txt \
+      --earlier tmp/draw.tsv --list tmp/draw.tsv --new tmp/new.tsv > tmp/second.txt
 
 The list keeps its three rows and gains one, and tmp/new.tsv has just that one, for the font maker:
 
@@ -44,6 +56,8 @@ The list keeps its three rows and gains one, and tmp/new.tsv has just that one, 
   book's, or 0 if it's unused. `--max-codes` counts it either way.
 - **The book may hold the earlier list's codes.** Each comes out unchanged and counts as a use, but
   isn't a part. Any other code is refused.
+- **A selector that's typed after a code makes no new form,** so a variant must be typed as a whole
+  description.
 - **The table may grow,** since earlier forms are matched as today's table expands them. The list is
   refused if that makes a form too long, gives two rows one form, or makes a form differ from its
   "first typed as", as forgetting the table does. So is a list that's malformed or skips a code. It
@@ -77,9 +91,9 @@ unnoticed too, if the list has that component unexpanded.
   - A table's lines end at LF, at CR LF or at a CR alone, and messages count them that way.
   - A full-width space, U+3000, counts wherever an ordinary one does in a table.
 - **The dictionary** has 65,534 codes, U+F0000 to U+FFFFD, or fewer with `--max-codes`. An entry holds
-  a form of up to 1,024 bytes. A description that doesn't fit is kept as typed, and reported.
-  Those codes are reserved, and a book that already holds one is refused, unless it's on the
-  earlier list.
+  a form of up to 1,024 bytes of Zupu, even with `--utf8`. A description that doesn't fit is kept as
+  typed, and reported. Those codes are reserved, and a book that already holds one is refused,
+  unless it's on the earlier list.
 
 ## The Zupu encoding
 | Bytes | Character |
@@ -94,7 +108,7 @@ A tail is `C0`–`FF`, and carries its low six bits. So ⿰木木 is `80 A6 DC E
 ## What's proved and what's tested
 src/rules.stet says what converting a whole book gives. It's proved that `convert` prints just that,
 and works out just those reports and rows of the list, **however the input is cut into pieces.** So
-for every book, table and earlier list, in a run that exits with 0 or 1:
+for every Zupu book, table and earlier list, in a run that exits with 0 or 1:
 - **Codes.** A description that has a code shares it with exactly those whose expanded parts and
   arrangement are identical, selectors included, apart from any that run straight into damage.
   That's stated on trees, in src/shape.stet.
@@ -112,6 +126,13 @@ for every book, table and earlier list, in a run that exits with 0 or 1:
 - **Converting the output again,** from the rows that the run ended with, gives the same book and
   the same rows. That the saved list reads back as those rows is only tested.
 
+With `--utf8`, these are proved of such a run, for a book of up to 70 TB, however it's cut:
+- **The same codes and list.** The rows, the exit code and what's reported are those of the book in
+  Zupu, where any damaged bytes are still damage. The place that a report gives is only tested.
+- **No byte is lost.** A finished description whose form is on the list comes out as that code,
+  unless it runs straight into damage. Every other byte comes out as it went in, even if it isn't
+  UTF-8. That's stated in src/utf8_rules.stet.
+
 These are proved too:
 - The operators, parts and selectors are just the characters listed above. A finished description
   is a whole tree, and ends just where that tree does.
@@ -122,6 +143,7 @@ These are proved too:
 - Between pieces, the converter holds at most 1,027 bytes of the book and 3 KB of scratch, besides
   the table and the dictionary. The dictionary keeps to its number of codes and its size of entry,
   and never moves or drops a code. What a piece gives out is in proportion to its size.
+  `--utf8` holds up to 6 bytes more.
 - The converter never loops forever on a piece, and only refuses a book that holds a code that
   isn't the earlier list's.
 - A run fails if a write of its reports does.
@@ -136,7 +158,8 @@ The proofs stop short of these, which are only tested:
 - Wording and printing the reports, including what each operator still needs, and where a refused
   book's code is. Writing the list's rows as text, choosing those for `--new`, saving both, and
   keeping two runs from adding to one list at once.
-- The `encode` and `decode` commands.
+- With `--utf8`, a report's line and byte, and that converting the output again changes nothing.
+- The `encode` and `decode` commands, apart from the transcoding that `--utf8` shares.
 - Real memory, since the proofs limit lengths and not allocations. test/memory.py measures it.
 - That the limits are 65,534 codes and 1,024 bytes, which the claims take from the code.
 
@@ -144,7 +167,8 @@ The proofs assume that the book doesn't change while it's read. They don't rule 
 indexes and counters, and that a description is whole characters, are checked at run time.
 
 src/model.tests compares the book, the reports and the whole list with a slow model's, on generated
-books and tables, and on chains of editions, each of which it also converts again.
+books and tables, and on chains of editions, each of which it also converts again. It does both in
+UTF-8 and in Zupu.
 src/components.tests types generated tables with mixed line ends and spaces.
 test/roles.py tries each assigned character against Unicode's own data, and test/largest.py runs the
 program at its limits.
@@ -154,3 +178,4 @@ of 20 million descriptions in about 2 s. Both take under 15 MB of memory, as doe
 dictionary with every entry full takes 140 MB, and a table of 217,000 of the longest forms 500 MB,
 or 1.4 GB if each is typed out in full. The largest earlier list, 400 MB, takes 215 MB and about
 2.5 s, or 620 MB if its lines end with a CR alone.
+With `--utf8`, a 245 MB book takes about 0.6 s and a 5 GB one 13 s, in under 15 MB.
