@@ -1,9 +1,8 @@
 // Converts a UTF-8 book a piece at a time. Each piece is encoded, converted and decoded, so the
 // converter only sees Zupu, and gives the same codes as it would to a Zupu book.
 
-import ./components { Components }
 import ./converter { CodeInBook, Converter, Output }
-import ./dictionary { Listing, max_form_bytes }
+import ./dictionary { max_form_bytes }
 import ./report { Place }
 import ./rules { Note, Outcome, Spot }
 import ./transcoder { Transcoder, decoded, encoded }
