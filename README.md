@@ -106,12 +106,14 @@ unnoticed too, if the list has that component unexpanded.
 A tail is `C0`–`FF`, and carries its low six bits. So ⿰木木 is `80 A6 DC E8 A6 DC E8`.
 
 ## What's proved and what's tested
-src/rules.stet says what converting a whole book gives. It's proved that `convert` prints just that,
-and works out just those reports and rows of the list, **however the input is cut into pieces.** So
-for every Zupu book, table and earlier list, in a run that exits with 0 or 1:
+The proofs cover the book that `convert` prints, and the reports and rows of the list that it works
+out. **Printing the reports, saving the list and reading it back are only tested.** So it's proved
+that a run keeps the codes that it has read, but only tested that they reach the next edition.
+
+A book is read a piece at a time, and these hold wherever the pieces end. They're proved, in
+src/rules.stet, for every Zupu book, table and earlier list, in a run that exits with 0 or 1:
 - **Codes.** A description that has a code shares it with exactly those whose expanded parts and
   arrangement are identical, selectors included, apart from any that run straight into damage.
-  That's stated on trees, in src/shape.stet.
 - **A description that runs straight into damage** has no code, and adds no row or use to the list.
 - **Kept as typed.** A description that has no code comes out as it went in, and has one report,
   with its line and byte. It only goes without a code if it's unfinished, if its form doesn't fit an
@@ -120,22 +122,22 @@ for every Zupu book, table and earlier list, in a run that exits with 0 or 1:
 - **All other text,** damaged or not, comes out byte for byte, and holds no code but the earlier
   list's.
 - **The list** has the earlier rows, and then one for each other code in the output. Each has its
-  form, its number of uses and the line of the first, and a new row has that one's spelling.
-- **An earlier row,** once it's read, keeps its code, its form and its spelling. A description that
+  form, its number of uses and the line of the first, and a new row has how it was first typed.
+- **An earlier row,** once it's read, keeps its code, form and "first typed as". A description that
   expands as its form does gets that code, unless it runs straight into damage.
 - **Converting the output again,** from the rows that the run ended with, gives the same book and
-  the same rows. That the saved list reads back as those rows is only tested.
+  the same rows.
 
-With `--utf8`, these are proved of such a run, for a book of up to 70 TB, however it's cut:
-- **The same codes and list.** The rows, the exit code and what's reported are those of the book in
-  Zupu, where any damaged bytes are still damage. The place that a report gives is only tested.
+With `--utf8`, these are proved for a book of up to 70 TB, in a run that exits with 0 or 1:
+- **The same codes and list.** The rows, the exit code and what's reported are those of the same
+  book in Zupu. For a damaged book that isn't what `encode` gives, since it replaces the damage.
 - **No byte is lost.** A finished description whose form is on the list comes out as that code,
   unless it runs straight into damage. Every other byte comes out as it went in, even if it isn't
   UTF-8. That's stated in src/utf8_rules.stet.
 
 These are proved too:
-- The operators, parts and selectors are just the characters listed above. A finished description
-  is a whole tree, and ends just where that tree does.
+- The operators, parts and selectors are just the characters listed above. In a finished description
+  every operator has all of its parts, and it ends with its last part and that part's selectors.
 - In a table that's accepted, each component's form is its definition expanded all the way down, and
   no two components have the same form.
 - A row is only taken from an earlier list if `--max-codes` has room for it, and if, by today's
@@ -144,8 +146,8 @@ These are proved too:
   the table and the dictionary. The dictionary keeps to its number of codes and its size of entry,
   and never moves or drops a code. What a piece gives out is in proportion to its size.
   `--utf8` holds up to 6 bytes more.
-- The converter never loops forever on a piece, and only refuses a book that holds a code that
-  isn't the earlier list's.
+- The converter never loops forever on a piece. The only thing in a book that makes it refuse is a
+  code that isn't on the earlier list.
 - A run fails if a write of its reports does.
 - Each character reads back from its Zupu bytes, and no other bytes read as that character.
 
@@ -157,7 +159,8 @@ The proofs stop short of these, which are only tested:
   sound list is accepted, and which line is at fault.
 - Wording and printing the reports, including what each operator still needs, and where a refused
   book's code is. Writing the list's rows as text, choosing those for `--new`, saving both, and
-  keeping two runs from adding to one list at once.
+  keeping two runs from adding to one list at once. That last check misses a list that's replaced
+  during a run, as REVIEWS.md shows.
 - With `--utf8`, a report's line and byte, and that converting the output again changes nothing.
 - The `encode` and `decode` commands, apart from the transcoding that `--utf8` shares.
 - Real memory, since the proofs limit lengths and not allocations. test/memory.py measures it.
