@@ -130,7 +130,7 @@ src/rules.stet, for every Zupu book, table and earlier list, in a run that exits
 
 With `--utf8`, these are proved for a book of up to 70 TB, in a run that exits with 0 or 1:
 - **The same codes and list.** The rows, the exit code and what's reported are those of the same
-  book in Zupu. For a damaged book that isn't what `encode` gives, since it replaces the damage.
+  book in Zupu. They can differ if a damaged book goes through `encode`, which replaces the damage.
 - **No byte is lost.** A finished description whose form is on the list comes out as that code,
   unless it runs straight into damage. Every other byte comes out as it went in, even if it isn't
   UTF-8. That's stated in src/utf8_rules.stet.
