@@ -66,3 +66,62 @@ as README.md says.
   book that's cut short or replaced while it's read, the program piped into itself, and two at once.
 - 66,000 forms of 1 KB, the last code and one row more, a 90 MB description, 50 MB of noise and a
   46 MB book in GBK. Each took under 3 s, and none panicked.
+
+## 2027-01-08, at 5c6d9a8
+A second look, where the review above didn't go. One slight bug, in speed, and no wrong answer that
+the spec rules out. The bug above is still there, and its commands still show it.
+
+### Bug, slight: `decode` is slower on ASCII than it was before `--utf8`
+    yes 'Chen 17 born 1802' | head -n 10000000 > ascii.zp
+    time zupu decode ascii.zp > /dev/null
+
+- **The right answer:** no slower than at 7cf7c31, just before the option. TICKET.md says "Without
+  `--utf8`, every answer is as before, and no slower", and so does rule 13 in NOTES.md.
+- **What it did:** a median of 0.54 s against 0.45 s, and it was the slower in 39 of 41 pairs of
+  runs. On the first 18 MB, callgrind counts 418 million instructions against 346 million, in both
+  the ordinary build and the release.
+
+That's 0.1 s in 180 MB, so you may well accept it. `decode` is no slower on Chinese text, even in
+HTML, and I found no slowing in `convert` or `encode`.
+
+### For the owner to decide
+Each of these was seen, and may be as you want it. The numbers go on from those above.
+
+9. **Should `--list` and `--new` replace a file that isn't a list?** `--new corrected.txt` reads as
+   if it named the new book. With `convert --utf8 --earlier draw.tsv --list draw.tsv --new
+   corrected.txt`, the program waits at the terminal. Ctrl-D then replaces the typed book with a
+   list's header, and the exit code is 0. `--list book.txt` does so at once if standard input is
+   empty, as it may be in a script.
+10. **Is it all right that a forgotten table can split a name?** This goes further than the limit
+    that you settled, which README.md gives for a list that "has that component unexpanded". Convert
+    `⿰王⿰木木，⿰王林` with the table `林 ⿰木木`. The names share a code, and 林 is nowhere in the
+    list. Make a second edition of the same book, and forget `--components`: ⿰王林 moves to U+F0001,
+    with exit code 0. From then on the list is refused with the table, since two rows have one form.
+    So forgetting the table is only caught if some row was first typed with a component.
+11. **Should a book be able to mention an operator?** The preface `凡例：⿰表示左右，⿱表示上下。`
+    comes out as `凡例：⟨F0000⟩左右，⟨F0001⟩上下。`, with exit code 0, and ⿰表示 is listed to be
+    drawn. Punctuation after the operator keeps the text, but then every run exits with 1.
+12. **Should a selector that has come apart from its name be reported?** Put a zero-width space, a
+    line break or `</b>` between ⿰王邊 and U+E0100, and the variant gets the plain name's code, with
+    exit code 0. The zero-width space can't be seen in proofreading. `〾⿰口土`, where 〾 is Unicode's
+    mark for "like this, but not the same", also shares the code of ⿰口土, and keeps its 〾.
+13. **Should an earlier list show that it's been altered?** If a tool normalizes it to NFC, the
+    variant U+F91F becomes the plain 蘭 in both columns, and the list is accepted. The plain ⿰王蘭
+    then gets the code that was drawn for the variant, and the variant gets a new one, with no report.
+14. **Should a table with other line ends be refused?** If its lines end with U+2028, U+0085 or a
+    vertical tab, a first line of `# parts` hides all the rest, as it once did with a CR alone.
+    ⿰王林 and ⿰王⿰木木 get two codes, with exit code 0.
+
+### What was tried
+- 1,500 chains of seven editions against a new model, in which the table grows, loses a component or
+  redefines one between editions. The books, both lists, which tables and lists were refused, and a
+  refused list's line and code all agreed.
+- The whole wording of the report for 37,559 unfinished descriptions: every one of up to seven
+  operators and parts, from an operator of each size and a part with and without a selector.
+- All three commands against 7cf7c31 on 1,000 books, many of them damaged. Every answer was the same.
+- 1,500 editions of one list, eight at a time, some through a link, with 235 runs killed on the way.
+  No row was lost, and no code was given twice.
+- Ctrl-C and other signals to a whole pipeline, a terminal that hangs up, a socket that's reset, and
+  a limit on file size during each save. The list stayed as it was each time.
+- File names in GBK, of 255 bytes and with `/./` or `..`, odd options, a forgotten `--utf8`, and
+  README.md's commands. Memory stayed under 10 MB through 60 MB of nothing but mistakes or damage.
