@@ -491,6 +491,21 @@ test "a list that's made in either encoding serves as the earlier one in the oth
   })
 }
 
+fn not_a_list(option: Str) -> CommandResult {
+  failure("{option} names a file that's not a list, and saving would replace it")
+}
+
+test "a typed book that's named as --new or --list isn't replaced" with scenarios {
+  with_tool(() => {
+    book = "長子⿰口士，次子⿰水水。\n"
+    write_file("list", "{header}{earth}{king}")
+    write_file("corrected", book)
+    expect run_utf8("", "--earlier list --new corrected") == not_a_list("--new")
+    expect run_command("convert --utf8 --list corrected") == not_a_list("--list")
+    expect read_file("corrected") == book and read_file("list") == "{header}{earth}{king}"
+  })
+}
+
 test "encode and decode carry text to and from UTF-8" with scenarios {
   with_tool(() => {
     expect run_on("encode known") == CommandResult { stdout: "林 ⿰木木" }
