@@ -1,8 +1,8 @@
 // These tests run the real main on a simulated machine.
 
 import server/scenarios {
-  CommandResult, becomes_true, check_all_or_nothing, check_concurrent, read_file, run_command,
-  start_command, write_file,
+  CommandResult, HostProcess, becomes_true, check_all_or_nothing, check_concurrent, read_file,
+  run_command, start_command, write_file,
 }
 import ./encoding
 
@@ -503,6 +503,67 @@ test "a typed book that's named as --new or --list isn't replaced" with scenario
     expect run_utf8("", "--earlier list --new corrected") == not_a_list("--new")
     expect run_command("convert --utf8 --list corrected") == not_a_list("--list")
     expect read_file("corrected") == book and read_file("list") == "{header}{earth}{king}"
+  })
+}
+
+// Starts a run, and returns once it's waiting for more of its book.
+fn start_waiting(options: Str) -> HostProcess {
+  process = start_command("convert --utf8 {options}")
+  process.type_text("。")
+  expect becomes_true(1s, () => process.stdout() == "。")
+  process
+}
+
+// Leaves out the output, which is to be discarded if the run fails.
+fn finish(process: HostProcess, rest: Str = "") -> CommandResult {
+  process.type_text(rest)
+  process.close_input()
+  exit_code = process.wait_for_exit(1m) else panic("it didn't finish")
+  CommandResult { exit_code, stderr: process.stderr() }
+}
+
+// What a file might be made of. Some of these are nearly a list.
+table Scrap | text: Str {
+  heading   | "code\tform\tuses\tfirst line\tfirst typed as"
+  lf        | "\n"
+  cr        | "\r"
+  mark      | "\u{FEFF}"
+  space     | " "
+  torn      | "code\tform"
+  row       | "U+F0000\t⿰口土\t4\t2\t⿰口土"
+  prose     | "長子⿰口士。"
+}
+
+type Scraps = List<Scrap> where it.size <= 3
+
+fn joined(scraps: Scraps) -> Text { scraps.map(scrap => scrap.text).join("") }
+
+test "just an empty file, or one that --earlier takes for a list, is replaced" (
+  before: Scraps,
+  has_heading: Bool,
+  after: Scraps,
+) with scenarios {
+  with_tool(() => {
+    contents = joined(before) + (if has_heading { Scrap.heading.text } else { "" }) + joined(after)
+    write_file("file", contents)
+    as_earlier = run_command("convert --earlier file --list /dev/null")
+    may_replace = contents.is_empty() or not as_earlier.stderr.contains("expected the header")
+
+    for (option, other) in [("--new", "--list"), ("--list", "--new")] {
+      write_file("file", contents)
+      ended = run_command("convert --utf8 {option} file {other} other", input: "Chen 17\n")
+      expect (ended == not_a_list(option)) == not may_replace
+      if ended.exit_code != 0 { expect read_file("file") == contents }
+      if not may_replace { expect read_file("other") is none }
+    }
+
+    // The same goes for a file that's put there while the run waits for its book.
+    write_file("file", "")
+    waiting = start_waiting("--list last --new file")
+    write_file("file", contents)
+    expect finish(waiting) == if may_replace { CommandResult {} } else { not_a_list("--new") }
+    expect read_file("file") == if may_replace { header } else { contents }
+    expect (read_file("last") is not none) == may_replace
   })
 }
 
