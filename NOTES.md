@@ -28,6 +28,7 @@
     rows.
 12. A book gets the same codes and the same list, whether I convert it in UTF-8 or in Zupu.
 13. A run without `--utf8` pays nothing for that option, in its answers or its speed.
+14. A run never replaces a file that holds anything but a list.
 
 ## Other rules
 - A run without `--earlier` numbers its codes afresh, in the order that it meets their forms. With
@@ -68,5 +69,8 @@
   `--list` file. On a disk that has no locks, that goes unnoticed.
 - `--new` is saved whole, and needs a file of its own, even if that doesn't exist yet. It's saved
   just before the list, so a run that can't save the list may have replaced it.
+- `--list` and `--new` replace only a file that has no bytes, or whose first line that isn't empty
+  is the header. So one with just line ends or a byte order mark is "not a list". `--new` is looked
+  at again when the book has ended.
 - Every command refuses to run if its output or its reports would go to a file that it reads. If
   it's the reports, it exits with 2 and says nothing. The output and the reports may share a file.

@@ -1,4 +1,4 @@
-// The command line, and all of the program's reading and writing.
+// The command line, and the program's reading and writing.
 
 import cli
 import file_details
@@ -8,6 +8,7 @@ import ./components { BadLine, Components }
 import ./converter { CodeInBook, Converter, Output }
 import ./dictionary { Capacity, Dictionary, max_codes }
 import ./earlier { BadList, EarlierList }
+import ./list_file { NotAList }
 import ./rules
 import ./transcoder { Direction, Transcoder }
 import ./utf8_book { Utf8Book }
@@ -152,22 +153,29 @@ fn convert(options: Convert) -> Exit {
     Dictionary(options.max_codes)
   }
 
+  new = options.new?.path()
+  list_file.check_is_list(options.list.path(), "--list")
+  if new is some(path) { list_file.check_is_list(path, "--new") }
+
   var converter = Converter(known, first_rows), exit = Exit.clean
 
   // The saves begin first, so that a file that can't be written stops the run before any output.
   // The list's ends last, so that it stays as it was if the new rows can't be saved.
-  io.save_with(options.list.path(), add_to_list => save_if_named(options.new, add_to_new => {
+  io.save_with(options.list.path(), add_to_list => save_if_named(new, add_to_new => {
     exit = print_converted(io.reader_or_stdin(options.book?.path()), edit converter, options.utf8)
     converter.dictionary.write_list(add_to_list)
-    if options.new is not none { converter.dictionary.write_new_rows(add_to_new) }
+    if new is some(path) {
+      converter.dictionary.write_new_rows(add_to_new)
+      list_file.check_is_list(path, "--new")  // It may have been written since.
+    }
   }))
 
   exit
 }
 
-fn save_if_named<E>(file: cli.File?, fill: fn(fn([u8]) fails io.Error) fails E | io.Error) {
-  if file is some(named) {
-    io.save_with(named.path(), fill)
+fn save_if_named<E>(path: Path?, fill: fn(fn([u8]) fails io.Error) fails E | io.Error) {
+  if path is some(named) {
+    io.save_with(named, fill)
   } else {
     fill(_ => {})
   }
@@ -314,6 +322,7 @@ fn main() -> u8 {
       CodeInBook(code) =>
         "{code.place.describe()}: this is already a code, so convert the book as it was typed"
       ListInUse(_) => "another run is making an edition with this --list"
+      NotAList(file) => "{file.option} names a file that's not a list, and saving would replace it"
       SharedFile(:reports) => return Exit.failed.code  // A message would be written into the input.
       SharedFile(:output) => "the output needs a file of its own"
       SharedFile(:list) => "--list needs a file of its own"

@@ -7,9 +7,10 @@ import server/scenarios {
 import ./encoding
 
 const header = "code\tform\tuses\tfirst line\tfirst typed as\n"
+const old_list = "\n{header}"  // a list that may be replaced, and that no run would save
 
 fn with_tool(scene: fn()) {
-  scenarios.run(main, autostart: false, files: [("known", "林 ⿰木木"), ("list", "old")], () => {
+  scenarios.run(main, autostart: false, files: [("known", "林 ⿰木木"), ("list", old_list)], () => {
     write_file("book", encoding.encode("長子\n⿱林火，⿱⿰木木火。"))
     scene()
   })
@@ -90,7 +91,7 @@ test "a run that fails says why, and leaves the list alone" with scenarios {
     expect run_on("convert --list list", "\u{F0000}")
       == failure("line 1, byte 0: this is already a code, so convert the book as it was typed")
     expect run_command("convert book --list list --max-codes 65535").exit_code == 2
-    expect read_file("list") == "old"
+    expect read_file("list") == old_list
   })
 }
 
@@ -280,7 +281,7 @@ test "an earlier list that's at fault stops the run before any output" with scen
     )
     expect run_command("convert book --earlier lost --list lost")
       == failure("lost: no such file or folder")
-    expect read_file("list") == "old" and read_file("lost") is none
+    expect read_file("list") == old_list and read_file("lost") is none
   })
 }
 
@@ -320,11 +321,11 @@ test "--new needs a file of its own, even if that doesn't exist yet" with scenar
 test "a run that fails saves neither list" with scenarios {
   with_tool(() => {
     write_file("list", "{header}{earth}")
-    write_file("new", "old")
+    write_file("new", old_list)
     again = "convert --earlier list --list list"
     expect run_on("{again} --new new", "⿰口士\u{F0001}").exit_code == 2
     expect run_command("{again} book --new lost/new") == failure("lost/new: no such file or folder")
-    expect read_file("list") == "{header}{earth}" and read_file("new") == "old"
+    expect read_file("list") == "{header}{earth}" and read_file("new") == old_list
   })
 }
 
@@ -333,7 +334,7 @@ test "whatever fails, the list has no added row until --new does" with scenarios
   with_tool(() => {
     added = "U+F0001\t⿱⿰木木火\t2\t2\t⿱林火\n"
     write_file("list", "{header}{earth}")
-    write_file("new", "old")
+    write_file("new", old_list)
     var exit_code: Int? = none
     simulate(() => {
       exit_code = start_command(
@@ -341,7 +342,7 @@ test "whatever fails, the list has no added row until --new does" with scenarios
       ).wait_for_exit(1m)
     })
 
-    expect read_file("new") == "old" or read_file("new") == "{header}{added}"
+    expect read_file("new") == old_list or read_file("new") == "{header}{added}"
     if exit_code == 0 or read_file("list") != "{header}{earth}" {
       expect read_file("list") == "{header}U+F0000\t⿰口土\t0\t0\t⿰口土\n{added}"
       expect read_file("new") == "{header}{added}"

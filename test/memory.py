@@ -45,6 +45,10 @@ with open("book", "wb") as book:
     book.writelines(repeated(zupu(line), 100))
 check("prose in a file", 25, 0, [], "convert book --list /dev/null")
 
+with open("book", "wb") as book:
+    book.writelines(repeated(zupu("⿰口土"), 100))
+check("a book of one line that's named as the list", 25, 2, [], "convert --list book")
+
 check("a report for each byte", 50, 1, repeated(zupu("⿰") + b"\xFF", 3))
 
 utf8 = "convert --utf8 --list /dev/null"

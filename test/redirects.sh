@@ -19,7 +19,7 @@ refused convert book --list list 1<> book
 refused decode book >> book
 cmp book original
 
-echo old > list
+: > list
 "$PROGRAM" convert --list list < book > converted
 cat book | "$PROGRAM" convert --list list | cmp - converted
 grep -q '⿰木木' list

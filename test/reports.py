@@ -4,7 +4,7 @@ import resource
 import subprocess
 from pathlib import Path
 
-from support import PROGRAM, run, zupu
+from support import OLD_LIST, PROGRAM, run, zupu
 
 
 def exit_code_with_room(room, arguments, data):
@@ -17,9 +17,9 @@ def exit_code_with_room(room, arguments, data):
 
 
 def a_lost_report_fails_the_run():
-    Path("list").write_text("old")
+    Path("list").write_text(OLD_LIST)
     assert exit_code_with_room(1000, "convert --list list", zupu("⿰王。") * 100) == 2
-    assert Path("list").read_text() == "old"
+    assert Path("list").read_text() == OLD_LIST
     assert exit_code_with_room(0, "encode", b"\xFF") == 2
     assert exit_code_with_room(0, "decode", b"\xFF") == 2
 

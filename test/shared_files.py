@@ -5,15 +5,15 @@ import subprocess
 from itertools import combinations, product
 from pathlib import Path
 
-from support import PROGRAM, zupu
+from support import HEADER, OLD_LIST, PROGRAM, zupu
 
 # Each job's file is named after it. The book has something to report for every command.
 BEFORE = {
     "book": zupu("⿰王林，⿰王") + b"\xFF",
     "table": "林 ⿰木木".encode(),
-    "earlier": "code\tform\tuses\tfirst line\tfirst typed as\n".encode(),
-    "list": b"the old list",
-    "new": b"the old new rows",
+    "earlier": HEADER.encode(),
+    "list": OLD_LIST.encode(),
+    "new": OLD_LIST.encode(),
     "output": b"",
     "reports": b"",
 }

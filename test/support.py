@@ -5,6 +5,8 @@ from pathlib import Path
 
 PROGRAM = os.environ["PROGRAM"]
 MAX_CODES = 65534
+HEADER = "code\tform\tuses\tfirst line\tfirst typed as\n"
+OLD_LIST = "\n" + HEADER  # a list that may be replaced, and that no run would save
 
 
 def spell(point):
