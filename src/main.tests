@@ -568,6 +568,28 @@ test "just an empty file, or one that --earlier takes for a list, is replaced" (
   })
 }
 
+fn would_lose(line: Int) -> CommandResult {
+  failure(
+    "saving --list would lose the row on its line {line}: "
+      + "give that file as --earlier, or delete it to start afresh"
+  )
+}
+
+const scholar = "U+F0001\t⿰口士\t1\t3\t⿰口士\n"
+const water = "U+F0001\t⿰水水\t1\t1\t⿰水水\n"
+
+test "forgetting --earlier, or naming the wrong list, loses no drawn row" with scenarios {
+  with_tool(() => {
+    write_file("list", "{header}{earth}{scholar}")
+    write_file("older", "{header}{earth}")
+    write_file("other", "{header}{earth}{water}")
+    expect run_utf8("⿰口士\n") == would_lose(2)
+    expect run_utf8("⿰水水\n", "--earlier older") == would_lose(3)
+    expect run_utf8("⿰水水\n", "--earlier other") == would_lose(3)
+    expect read_file("list") == "{header}{earth}{scholar}"
+  })
+}
+
 test "encode and decode carry text to and from UTF-8" with scenarios {
   with_tool(() => {
     expect run_on("encode known") == CommandResult { stdout: "林 ⿰木木" }
