@@ -590,6 +590,74 @@ test "forgetting --earlier, or naming the wrong list, loses no drawn row" with s
   })
 }
 
+// By the table, the first two are one form, though their texts differ.
+table Form    | text: Str {
+  king        | "⿰王林"
+  spelled_out | "⿰王⿰木木"
+  variant     | "⿰王林\u{E0100}"
+  earth       | "⿰口土"
+}
+
+table Ending | text: Str {
+  lf         | "\n"
+  cr_lf      | "\r\n"
+  cr         | "\r"
+}
+
+type Slip = code(Position) | form(Form) | lower_case | no_uses | unfinished | extra_field
+type Position = Int where 0 <= it <= 3
+
+// A row of the list that's replaced. But for its slip, it's one of the earlier list's.
+data OldRow { position: Position, slip: Slip?, end: Ending, has_gap: Bool }
+type OldRows = List<OldRow> where it.size <= 4
+
+fn OldRow.text(self, forms: [Form]) -> Text {
+  position = if @slip is some(:code(other)) { other } else { @position }
+  form = if @slip is some(:form(other)) { other } else { forms[@position % forms.size] }
+  row = "U+F000{position}\t{form.text}\t9\t7\t{form.text}"
+  match @slip {
+    some(:lower_case) => row.lower_ascii()
+    some(:no_uses) => row.replace("\t9", "\t")
+    some(:unfinished) => row.replace("\t7\t", "\t7\t⿰")
+    some(:extra_field) => "{row}\t"
+    else => copy row
+  }
+}
+
+test "a list is replaced just when every row keeps its code and form" (
+  rows: OldRows,
+  earlier_count: Position?,
+) with scenarios {
+  with_tool(() => {
+    forms: List<Form> = [:king, :variant, :earth]
+    var earlier_rows = List<Text>()
+    for position, form in forms.first_items(earlier_count else 0) {
+      earlier_rows.push("U+F000{position}\t{form.text}\t9\t7\t{form.text}")
+    }
+
+    var list = "\u{FEFF}\r\n{header}", line = 2, first_lost: Int? = none
+    for row in rows {
+      line += 1
+      if first_lost is none and not earlier_rows.has(row.text(forms)) { first_lost = line }
+      list.add(row.text(forms) + row.end.text.repeat(if row.has_gap { 2 } else { 1 }))
+      if row.has_gap { line += 1 }
+    }
+
+    write_file("earlier", header + earlier_rows.join("\n").replace("\t9\t7", "\t1\t2"))
+    write_file("list", list)
+    earlier_option = if earlier_count is none { "" } else { "--earlier earlier" }
+    ended = run_utf8("⿰水水", "--components known --new new {earlier_option}")
+    if first_lost is some(lost) {
+      expect ended == would_lose(lost)
+      expect read_file("list") == list and read_file("new") is none
+    } else {
+      expect ended.exit_code == 0
+      saved = read_file("list") else panic("the list is gone")
+      expect rows.all(row => saved.contains(row.text(forms).replace("\t9\t7", "\t0\t0")))
+    }
+  })
+}
+
 test "encode and decode carry text to and from UTF-8" with scenarios {
   with_tool(() => {
     expect run_on("encode known") == CommandResult { stdout: "林 ⿰木木" }
