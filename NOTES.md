@@ -29,6 +29,7 @@
 12. A book gets the same codes and the same list, whether I convert it in UTF-8 or in Zupu.
 13. A run without `--utf8` pays nothing for that option, in its answers or its speed.
 14. A run never replaces a file that holds anything but a list.
+15. Saving `--list` never drops a row that's in that file, or gives its code to another form.
 
 ## Other rules
 - A run without `--earlier` numbers its codes afresh, in the order that it meets their forms. With
@@ -72,5 +73,10 @@
 - `--list` and `--new` replace only a file that has no bytes, or whose first line that isn't empty
   is the header. So one with just line ends or a byte order mark is "not a list". `--new` is looked
   at again when the book has ended.
+- Each row of the file that `--list` replaces has to be on the earlier list, with the same code and
+  the same text as its form. The rows' order, numbers and "first typed as" may differ, but a
+  malformed row is lost. Its lines are counted as an earlier list's are.
+- Refusals come in this order: the options, a shared file, the table, a list in use, the earlier
+  list, "not a list" for `--list` and then for `--new`, and "would lose".
 - Every command refuses to run if its output or its reports would go to a file that it reads. If
   it's the reports, it exits with 2 and says nothing. The output and the reports may share a file.

@@ -30,7 +30,7 @@ Without `--utf8`, `convert` reads and writes the Zupu encoding, below, and repor
 `encode` and `decode` go from and to UTF-8. Each command reads standard input if no file is named.
 
     tmp/zupu encode sample/book.txt > tmp/book.zp
-    tmp/zupu convert tmp/book.zp --components sample/components.txt --list tmp/draw.tsv > tmp/out.zp
+    tmp/zupu convert tmp/book.zp --components sample/components.txt --list tmp/same.tsv > tmp/out.zp
     tmp/zupu decode tmp/out.zp
 
 A book gets the same codes and list either way, so each edition may use either. A byte order mark is
@@ -69,6 +69,14 @@ The list keeps its three rows and gains one, and tmp/new.tsv has just that one, 
 **A list that has lost its last rows, or is another book's, can go unnoticed.** Then a code that's
 already drawn may be given to another form. A table that drops or redefines a component can go
 unnoticed too, if the list has that component unexpanded.
+
+## What a run may replace
+A run that would do one of these exits with 2 before it reads the book, and changes no file:
+- **Replace what's not a list.** The files that `--list` and `--new` name have to be missing, be
+  empty, or have a list's header as their first line that isn't empty. /dev/null serves too.
+- **Lose a row.** Every row in the `--list` file has to be on the `--earlier` list, with the same code
+  and the same text as its form. A malformed row counts as lost. Give that file as `--earlier`, or
+  delete it to start afresh, as you must to run the examples above again. `--new` may replace any list.
 
 ## Descriptions
 - **Operators** are Unicode's. ⿲ and ⿳ take three parts, ⿾ and ⿿ one, and ⿰⿱⿴⿵⿶⿷⿸⿹⿺⿻⿼⿽㇯ two.

@@ -124,6 +124,14 @@ pub fn Dictionary.new(capacity: Capacity) -> Dictionary {
 
 pub fn Dictionary.earlier_rows(self) -> Size { @earlier_forms.size }
 
+// The form that the earlier list gives a code, which is named as the list writes it.
+pub fn Dictionary.earlier_form(self, code: Str) -> [u8]? {
+  point = try code.trim_prefix("U+").parse_digits(16)
+  if not (first_code <= point < first_code + @earlier_forms.size) { return none }
+  position = point - first_code
+  if code == code_name(position) { @earlier_forms[position][..] } else { none }
+}
+
 // Why an earlier row can't have the next code.
 pub type Conflict = full | has_code(position: Int)
 

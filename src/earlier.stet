@@ -104,6 +104,12 @@ fn add_row(edit dictionary: Dictionary, line: [u8], known: Components) {
   }
 }
 
+// Whether a line of another list is one of the earlier rows, by its code and the text of its form.
+pub fn has_row(dictionary: Dictionary, line: [u8]) -> Bool {
+  (code, form, _) = read_fields(line) else return false
+  dictionary.earlier_form(code) is some(listed_form) and listed_form == form
+}
+
 // Returns a row's code, form and first spelling. Its two numbers were only about the earlier book.
 fn read_fields(line: [u8]) -> (Str, List<u8>, List<u8>)? {
   text = try line.utf8()

@@ -8,7 +8,7 @@ import ./components { BadLine, Components }
 import ./converter { CodeInBook, Converter, Output }
 import ./dictionary { Capacity, Dictionary, max_codes }
 import ./earlier { BadList, EarlierList }
-import ./list_file { NotAList }
+import ./list_file { NotAList, WouldLose }
 import ./rules
 import ./transcoder { Direction, Transcoder }
 import ./utf8_book { Utf8Book }
@@ -156,6 +156,9 @@ fn convert(options: Convert) -> Exit {
   new = options.new?.path()
   list_file.check_is_list(options.list.path(), "--list")
   if new is some(path) { list_file.check_is_list(path, "--new") }
+  is_earlier_list =
+    options.earlier is some(file) and io.is_same_file(file.path(), options.list.path())
+  if not is_earlier_list { list_file.check_rows_kept(options.list.path(), first_rows) }
 
   var converter = Converter(known, first_rows), exit = Exit.clean
 
@@ -323,6 +326,8 @@ fn main() -> u8 {
         "{code.place.describe()}: this is already a code, so convert the book as it was typed"
       ListInUse(_) => "another run is making an edition with this --list"
       NotAList(file) => "{file.option} names a file that's not a list, and saving would replace it"
+      WouldLose(row) => "saving --list would lose the row on its line {row.line}: "
+        + "give that file as --earlier, or delete it to start afresh"
       SharedFile(:reports) => return Exit.failed.code  // A message would be written into the input.
       SharedFile(:output) => "the output needs a file of its own"
       SharedFile(:list) => "--list needs a file of its own"

@@ -2,7 +2,7 @@
 
 import server/scenarios {
   CommandResult, HostProcess, becomes_true, check_all_or_nothing, check_concurrent, read_file,
-  run_command, start_command, write_file,
+  remove_file, run_command, start_command, write_file,
 }
 import ./encoding
 
@@ -97,6 +97,7 @@ test "a run that fails says why, and leaves the list alone" with scenarios {
 
 fn run_with_table(table: Str, input: Str = "Chen 17\n") -> CommandResult {
   write_file("known", table)
+  write_file("list", old_list)
   run_on("convert --list list --components known", input)
 }
 
@@ -422,36 +423,41 @@ fn run_utf8(input: Str, options: Str = "") -> CommandResult {
   run_command("convert --utf8 --list list {options}", input: input)
 }
 
+fn run_afresh(input: Str, options: Str = "") -> CommandResult {
+  remove_file("list")
+  run_utf8(input, options)
+}
+
 fn reported(stdout: Str, message: Str) -> CommandResult {
   CommandResult { exit_code: 1, stdout, stderr: "zupu: {message}\n" }
 }
 
 test "--utf8 keeps variants apart, and other text as it was" with scenarios {
   with_tool(() => {
-    expect run_utf8("Chén 진 𠀀：⿰王𠀀，⿰王𠀀\u{E0100}，⿰王𠀀\u{FE00}，㇯木一，⿰王𠀀")
+    expect run_afresh("Chén 진 𠀀：⿰王𠀀，⿰王𠀀\u{E0100}，⿰王𠀀\u{FE00}，㇯木一，⿰王𠀀")
       == CommandResult {
         stdout: "Chén 진 𠀀：\u{F0000}，\u{F0001}，\u{F0002}，\u{F0003}，\u{F0000}",
       }
 
-    for book in ["", "\u{FEFF}"] { expect run_utf8(book) == CommandResult { stdout: book } }
+    for book in ["", "\u{FEFF}"] { expect run_afresh(book) == CommandResult { stdout: book } }
   })
 }
 
 test "--utf8 counts the UTF-8 book's bytes, even those of a byte order mark" with scenarios {
   with_tool(() => {
     unfinished = "⿱日 is unfinished: ⿱ needs 1 more part"
-    expect run_utf8("長子⿰口土，三子⿱日。")
+    expect run_afresh("長子⿰口土，三子⿱日。")
       == reported("長子\u{F0000}，三子⿱日。", "line 1, byte 24: {unfinished}")
-    expect run_utf8("\u{FEFF}é⿰口土\r\n𠀀⿱日\r\n")
+    expect run_afresh("\u{FEFF}é⿰口土\r\n𠀀⿱日\r\n")
       == reported("\u{FEFF}é\u{F0000}\r\n𠀀⿱日\r\n", "line 2, byte 20: {unfinished}")
-    expect run_utf8("⿰口土，⿰口士，⿰口土\n", "--max-codes 1") == reported(
+    expect run_afresh("⿰口土，⿰口士，⿰口土\n", "--max-codes 1") == reported(
       "\u{F0000}，⿰口士，\u{F0000}\n",
       "line 1, byte 12: ⿰口士 has no code: the dictionary is full",
     )
 
     refusal = "this is already a code, so convert the book as it was typed"
-    expect run_utf8("\u{F0000}公\n") == failure("line 1, byte 0: {refusal}")
-    expect run_utf8("é⿰口土\u{F0000}").stderr == "zupu: line 1, byte 11: {refusal}\n"
+    expect run_afresh("\u{F0000}公\n") == failure("line 1, byte 0: {refusal}")
+    expect run_afresh("é⿰口土\u{F0000}").stderr == "zupu: line 1, byte 11: {refusal}\n"
   })
 }
 
@@ -577,6 +583,37 @@ fn would_lose(line: Int) -> CommandResult {
 
 const scholar = "U+F0001\t⿰口士\t1\t3\t⿰口士\n"
 const water = "U+F0001\t⿰水水\t1\t1\t⿰水水\n"
+
+test "a newer --earlier may replace a list, and --new may replace any" with scenarios {
+  with_tool(() => {
+    write_file("second", "{header}{earth}{scholar}")
+    write_file("list", "\u{FEFF}\n{header}U+F0000\t⿰口土\t9\t7\t⿰口土\n".replace("\n", "\r\n"))
+    write_file("new", "{header}U+F0005\t⿰金金\t1\t1\t⿰金金\n")
+    expect run_utf8("⿰火火，⿰口士\n", "--earlier second --new new")
+      == CommandResult { stdout: "\u{F0002}，\u{F0001}\n" }
+    expect read_file("new") == "{header}U+F0002\t⿰火火\t1\t1\t⿰火火\n"
+
+    write_file("corrected", "長子⿰口士，次子⿰水水。\n")
+    write_file("list", "{header}{earth}{scholar}")
+    expect run_utf8("", "corrected --earlier list --new new")
+      == CommandResult { stdout: "長子\u{F0001}，次子\u{F0002}。\n" }
+
+    write_file("list", header)
+    write_file("new", "")
+    expect run_utf8("⿰口士\n", "--new new") == CommandResult { stdout: "\u{F0000}\n" }
+  })
+}
+
+test "a shared file, a table or an earlier list is refused before what's replaced" with scenarios {
+  with_tool(() => {
+    write_file("list", each("長子", "{header}{earth}"))
+    write_file("bad", "士 土")
+    expect run_utf8("", "book --new book") == failure("--new needs a file of its own")
+    expect run_utf8("", "--components bad --new book")
+      == failure("components, line 1: {not_a_definition}")
+    expect run_utf8("", "--earlier bad --new book").stderr.starts_with("zupu: earlier list, line 1")
+  })
+}
 
 test "forgetting --earlier, or naming the wrong list, loses no drawn row" with scenarios {
   with_tool(() => {

@@ -59,6 +59,12 @@ def full_later_edition(convert, spell):
             for i, part in enumerate(parts)
         ] + [new_row]
 
+    Path("older").write_bytes(Path("list").read_bytes().rsplit(b"U+", 1)[0])
+    assert run(f"{convert} --earlier older --list list", book, 2) == (b"", [
+        "zupu: saving --list would lose the row on its line 65535: "
+        "give that file as --earlier, or delete it to start afresh"
+    ])
+
     with open("list", "a", encoding="utf-8") as rows:
         rows.write("U+FFFFE\t⿰口土\t1\t1\t⿰口土\n")
     assert run(later, book, 2) == (b"", [

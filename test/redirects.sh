@@ -21,6 +21,7 @@ cmp book original
 
 : > list
 "$PROGRAM" convert --list list < book > converted
+rm list
 cat book | "$PROGRAM" convert --list list | cmp - converted
 grep -q '⿰木木' list
 "$PROGRAM" convert book --list /dev/null > /dev/null
@@ -36,8 +37,10 @@ refused convert book --list chain --new unsaved
 test ! -e unsaved
 test ! -e folder/unsaved
 "$PROGRAM" convert book --list /dev/null --new /dev/null > /dev/null
+rm list
 "$PROGRAM" convert book --list list --new chain > /dev/null
 cmp list unsaved
 
 # An input may be a pipe that has a name, as it is after <(...).
+rm list
 cat book | "$PROGRAM" convert /dev/fd/3 --list list --new new 3<&0 < /dev/null | cmp - converted

@@ -27,6 +27,9 @@ def zupu(text):
 
 
 def run(arguments, data, exit_code):
+    """A run without --earlier starts afresh, with no list."""
+    if "--earlier" not in arguments:
+        Path("list").unlink(missing_ok=True)
     ended = subprocess.run([PROGRAM, *arguments.split()], input=data, capture_output=True)
     assert ended.returncode == exit_code, (arguments, ended.returncode, ended.stderr[-300:])
     return ended.stdout, ended.stderr.decode().splitlines()
