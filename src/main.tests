@@ -695,6 +695,39 @@ test "a list is replaced just when every row keeps its code and form" (
   })
 }
 
+fn changed() -> CommandResult {
+  failure("--list changed during the run, or another run is saving it")
+}
+
+// Puts another file in the list's place, as an editor or a sync tool would.
+fn move_in(list: Str) {
+  remove_file("list")
+  write_file("list", list)
+}
+
+test "a run that waits doesn't give away a code that another has given since" with scenarios {
+  with_tool(() => {
+    write_file("list", "{header}{earth}")
+    waiting = start_waiting("--earlier list --list list --new new")
+    move_in("{header}{earth}")
+    expect run_utf8("⿰水水", "--earlier list --new new") == CommandResult { stdout: "\u{F0001}" }
+    saved = read_file("list")
+    expect finish(waiting, "⿰金金") == changed()
+    expect read_file("list") == saved and read_file("new") == "{header}{water}"
+  })
+}
+
+test "a run that waits doesn't replace a list that another has created" with scenarios {
+  with_tool(() => {
+    remove_file("list")
+    waiting = start_waiting("--list list --new new")
+    expect run_utf8("⿰水水") == CommandResult { stdout: "\u{F0000}" }
+    saved = read_file("list")
+    expect finish(waiting, "⿰金金") == changed()
+    expect read_file("list") == saved and read_file("new") is none
+  })
+}
+
 test "encode and decode carry text to and from UTF-8" with scenarios {
   with_tool(() => {
     expect run_on("encode known") == CommandResult { stdout: "林 ⿰木木" }
