@@ -1,5 +1,6 @@
 // These tests run the real main on a simulated machine.
 
+import sim
 import server/scenarios {
   CommandResult, HostProcess, becomes_true, check_all_or_nothing, check_concurrent, read_file,
   remove_file, run_command, start_command, write_file,
@@ -725,6 +726,84 @@ test "a run that waits doesn't replace a list that another has created" with sce
     saved = read_file("list")
     expect finish(waiting, "⿰金金") == changed()
     expect read_file("list") == saved and read_file("new") is none
+  })
+}
+
+// Each way that a run may find its list, and be allowed to replace it.
+table Start    | list: Str?       | options: Str {
+  missing      | none             | ""
+  empty        | ""               | ""
+  no_rows      | header           | ""
+  missing_next | none             | "--earlier earlier"
+  older        | header           | "--earlier earlier"
+  own          | (header + earth) | "--earlier list"
+}
+
+fn Start.set_up(self) {
+  write_file("earlier", "{header}{earth}")
+  write_file("new", old_list)
+  remove_file("list")
+  if @list is some(list) { write_file("list", list) }
+}
+
+test "two runs at once end as they would one after the other, however they start" with scenarios {
+  with_tool(() => {
+    start = each(Start.all)
+    start.set_up()
+    command = "convert --utf8 --list list --new new {start.options}"
+    check_concurrent(
+      command,
+      command,
+      busy: ["another run"],
+      first_input: "⿰金金",
+      second_input: "⿰水水",
+    )
+  })
+}
+
+test "whatever becomes of the list while a run waits, the run leaves it alone" with scenarios {
+  with_tool(() => {
+    start = each(Start.all)
+    start.set_up()
+    waiting = start_waiting("--list list --new new {start.options}")
+    list = each("{header}{earth}{water}", "{header}{earth.replace("土", "士")}", "長子", "")
+    match each(0..3) {
+      0 => write_file("list", list)
+      1 => move_in(list)
+      else => remove_file("list")
+    }
+
+    found = read_file("list")
+    if found == start.list { return }
+    expect finish(waiting, "⿰金金") == changed()
+    expect read_file("list") == found and read_file("new") == old_list
+  })
+}
+
+// No system can look at a file and replace it in one step, so there has to be one such moment.
+test "a list that's moved in is only lost just before it's replaced" with scenarios {
+  with_tool(() => {
+    newer = "{header}{earth}{water}"
+    var losses = 0, operation = 1
+    loop {
+      Start.own.set_up()
+      (ended, moved) = sim.pause_at_file_operation(
+        operation,
+        1m,
+        () => run_utf8("⿰金金", "--earlier list --new new"),
+        _ => move_in(newer),
+      )
+
+      if moved is none { break }
+      if ended.exit_code != 0 {
+        expect CommandResult { ..ended, stdout: "" } == changed() and read_file("list") == newer
+      }
+
+      if read_file("list")?.contains("U+F0001\t⿰水水") != true { losses += 1 }
+      operation += 1
+    }
+
+    expect losses == 1
   })
 }
 
