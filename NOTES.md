@@ -67,7 +67,10 @@
 - The list is saved whole, after the last of the book is written. It can't be the same file as the
   book, the table, the output or the reports. It may be the earlier list.
 - A run with `--earlier` stops with 2, before any output, if another such run is replacing the same
-  `--list` file. On a disk that has no locks, that goes unnoticed.
+  `--list` file. On a disk that has no locks, that's only noticed when they come to save it.
+- A run exits with 2, saying "changed during the run", and saves neither list, if its `--list` file
+  is created, removed, replaced or written after the run has begun, even with the same bytes. So it
+  does if another run is saving that file just then. A change of permissions doesn't count.
 - `--new` is saved whole, and needs a file of its own, even if that doesn't exist yet. It's saved
   just before the list, so a run that can't save the list may have replaced it.
 - `--list` and `--new` replace only a file that has no bytes, or whose first line that isn't empty

@@ -78,6 +78,16 @@ A run that would do one of these exits with 2 before it reads the book, and chan
   and the same text as its form. A malformed row counts as lost. Give that file as `--earlier`, or
   delete it to start afresh, as you must to run the examples above again. `--new` may replace any list.
 
+If the `--list` file is created, removed, replaced or changed during a run, even if it's only saved
+again, the run exits with 2 and leaves it and `--new` as it finds them. Discard the output, and run it
+again. Runs take turns to save a list, so of two at once only one succeeds. These limits remain:
+- Other programs don't take turns. A run looks at each file just before it replaces it, but a change
+  in the instant between is lost. So is what a program writes later to the old file, if it has that
+  open. A change to the list just as `--new` is saved is kept, but `--new` has been replaced.
+- On a shared disk, a run may not see at once what another machine has done.
+- On a disk that has no locks, a run that's killed as it saves can leave a hidden file beside the
+  list, whose name ends in `.saving~`. Delete it if later runs say that another is saving the list.
+
 ## Descriptions
 - **Operators** are Unicode's. ⿲ and ⿳ take three parts, ⿾ and ⿿ one, and ⿰⿱⿴⿵⿶⿷⿸⿹⿺⿻⿼⿽㇯ two.
 - **A part** is another description, or a Han character, radical, stroke or private-use character,

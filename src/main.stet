@@ -8,7 +8,7 @@ import ./components { BadLine, Components }
 import ./converter { CodeInBook, Converter, Output }
 import ./dictionary { Capacity, Dictionary, max_codes }
 import ./earlier { BadList, EarlierList }
-import ./list_file { NotAList, WouldLose }
+import ./list_file { FoundList, ListChanged, NotAList, WouldLose }
 import ./rules
 import ./transcoder { Direction, Transcoder }
 import ./utf8_book { Utf8Book }
@@ -84,7 +84,7 @@ fn is_file_among(path: Path, others: [Path]) -> Bool {
   io.stat(path)?.kind == :file and others.any(other => io.is_same_file(path, other))
 }
 
-// Two runs that added to one list at once would give the same code to different forms.
+// Of two runs that add to one list at once, only one can save it. This stops the other early.
 data ListInUse {}
 
 // Keeps other later editions from this list until the result is dropped.
@@ -99,8 +99,6 @@ fn lock_list(path: Path) -> io.File? {
     :failed(reason) => fail file.error(reason)
   }
 
-  // A run that has only just finished has put another file in this one's place.
-  if io.stat(path) != file.stat() { fail ListInUse {} }
   file
 }
 
@@ -140,48 +138,32 @@ fn convert(options: Convert) -> Exit {
   }
 
   check_files(options.book, options.components, options.earlier, options.list, options.new)
+  list = options.list.path()
+  new = options.new?.path()
+  found = FoundList(list)
   known = if options.components is some(file) {
     components.parse(io.read_text(file.path()))
   } else {
     Components()
   }
 
-  _lock = if options.earlier is none { none } else { lock_list(options.list.path()) }
-  first_rows = if options.earlier is some(file) {
-    read_earlier(file.path(), known, options.max_codes)
-  } else {
-    Dictionary(options.max_codes)
-  }
-
-  new = options.new?.path()
-  list_file.check_is_list(options.list.path(), "--list")
-  if new is some(path) { list_file.check_is_list(path, "--new") }
-  is_earlier_list =
-    options.earlier is some(file) and io.is_same_file(file.path(), options.list.path())
-  if not is_earlier_list { list_file.check_rows_kept(options.list.path(), first_rows) }
-
-  var converter = Converter(known, first_rows), exit = Exit.clean
-
-  // The saves begin first, so that a file that can't be written stops the run before any output.
-  // The list's ends last, so that it stays as it was if the new rows can't be saved.
-  io.save_with(options.list.path(), add_to_list => save_if_named(new, add_to_new => {
-    exit = print_converted(io.reader_or_stdin(options.book?.path()), edit converter, options.utf8)
-    converter.dictionary.write_list(add_to_list)
-    if new is some(path) {
-      converter.dictionary.write_new_rows(add_to_new)
-      list_file.check_is_list(path, "--new")  // It may have been written since.
+  _lock = if options.earlier is none { none } else { lock_list(list) }
+  var first_rows = Dictionary(options.max_codes)
+  {
+    if options.earlier is some(file) {
+      first_rows = read_earlier(file.path(), known, options.max_codes)
     }
-  }))
 
-  exit
-}
-
-fn save_if_named<E>(path: Path?, fill: fn(fn([u8]) fails io.Error) fails E | io.Error) {
-  if path is some(named) {
-    io.save_with(named, fill)
-  } else {
-    fill(_ => {})
+    found.check_replaceable(list, new, options.earlier?.path(), first_rows)
+  } catch failure {
+    found.check_in_place(list)  // A list that was read while it was being written isn't at fault.
+    fail failure
   }
+
+  var converter = Converter(known, first_rows)
+  exit = print_converted(io.reader_or_stdin(options.book?.path()), edit converter, options.utf8)
+  found.replace(list, new, converter.dictionary)
+  exit
 }
 
 fn read_earlier(path: Path, known: Components, capacity: Capacity) -> Dictionary {
@@ -304,6 +286,13 @@ fn run(command: Command) -> Exit {
   }
 }
 
+const list_changed = "--list changed during the run, or another run is saving it"
+
+// The list is busy if it shrinks while it's read, or if another run has the turn to save it.
+fn is_list_busy(command: Command, error: io.Error) -> Bool {
+  command is :convert(options) and error == io.error(options.list.path(), :busy)
+}
+
 fn main() -> u8 {
   // Nothing is added to a converted book, and the exit code doesn't hide its reports.
   claim never uses Stdout except [print_converted, transcode, cli.read, cli.report]
@@ -317,6 +306,7 @@ fn main() -> u8 {
   command = cli.read<Command>("zupu") catch e { return cli.report(e) }
   exit = run(command) catch failure {
     message: Text = match failure {
+      io.Error(error) if is_list_busy(command, error) => list_changed
       io.Error(error) => error.unquoted()
       BadLine(bad) => "components, {bad.message()}"
       BadList(bad) => "earlier list, {bad.message()}"
@@ -325,6 +315,7 @@ fn main() -> u8 {
       CodeInBook(code) =>
         "{code.place.describe()}: this is already a code, so convert the book as it was typed"
       ListInUse(_) => "another run is making an edition with this --list"
+      ListChanged(_) => list_changed
       NotAList(file) => "{file.option} names a file that's not a list, and saving would replace it"
       WouldLose(row) => "saving --list would lose the row on its line {row.line}: "
         + "give that file as --earlier, or delete it to start afresh"
