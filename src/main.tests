@@ -807,6 +807,31 @@ test "a list that's moved in is only lost just before it's replaced" with scenar
   })
 }
 
+test "an option that takes a value can't be given twice, however it's written" with scenarios {
+  with_tool(() => {
+    write_file("earlier", header)
+    write_file("other", "明 ⿰日月")
+    all = "--list list --components known --earlier earlier --new new --max-codes 9"
+    for (option, value) in [
+      ("--components", "other"),
+      ("--components", "known"),
+      ("--list", "list"),
+      ("--earlier", "earlier"),
+      ("--new", "new"),
+      ("--max-codes", "9"),
+    ] {
+      for again in ["{option} {value}", "{option}={value}"] {
+        ended = run_command("convert --utf8 {all} {again}", input: "⿰王林，⿰王⿰木木\n")
+        expect ended.exit_code == 2 and ended.stdout == ""
+        expect ended.stderr.contains("{option} was given twice")
+      }
+    }
+
+    expect read_file("list") == old_list and read_file("new") is none
+    expect run_utf8("⿰王林", "--utf8") == CommandResult { stdout: "\u{F0000}" }
+  })
+}
+
 test "encode and decode carry text to and from UTF-8" with scenarios {
   with_tool(() => {
     expect run_on("encode known") == CommandResult { stdout: "林 ⿰木木" }
