@@ -30,6 +30,7 @@
 13. A run without `--utf8` pays nothing for that option, in its answers or its speed.
 14. A run never replaces a file that holds anything but a list.
 15. Saving `--list` never drops a row that's in that file, or gives its code to another form.
+16. No table that I name, and no definition in it, is silently ignored.
 
 ## Other rules
 - A run without `--earlier` numbers its codes afresh, in the order that it meets their forms. With
@@ -79,6 +80,7 @@
 - Each row of the file that `--list` replaces has to be on the earlier list, with the same code and
   the same text as its form. The rows' order, numbers and "first typed as" may differ, but a
   malformed row is lost. Its lines are counted as an earlier list's are.
+- An option that takes a value is refused if it's given twice. `--utf8` may be repeated.
 - Refusals come in this order: the options, a shared file, the table, a list in use, the earlier
   list, "not a list" for `--list` and then for `--new`, and "would lose".
 - Every command refuses to run if its output or its reports would go to a file that it reads. If

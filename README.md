@@ -23,7 +23,8 @@ The list is UTF-8, with tabs. Here ⿰王森 and ⿰王⿱木林 share a code, a
 
 The exit code is 0 if all is well, 1 if the output is complete but something was reported, and 2 if
 the run failed, in which case discard its output. Without `--earlier`, codes are numbered afresh in
-each run, so `cat` a book's volumes into one run, and convert the book as it was typed.
+each run, so `cat` a book's volumes into one run, and convert the book as it was typed. An option
+that takes a value can't be given twice, so keep all the components in one table.
 
 ## UTF-8 or Zupu
 Without `--utf8`, `convert` reads and writes the Zupu encoding, below, and reports count its bytes.

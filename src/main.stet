@@ -303,7 +303,7 @@ fn main() -> u8 {
     }
   }
 
-  command = cli.read<Command>("zupu") catch e { return cli.report(e) }
+  command = cli.read<Command>("zupu", reject_repeats: true) catch e { return cli.report(e) }
   exit = run(command) catch failure {
     message: Text = match failure {
       io.Error(error) if is_list_busy(command, error) => list_changed
