@@ -116,6 +116,29 @@ test "a table's lines may end with a CR alone" with scenarios {
   })
 }
 
+test "a table with any other line end is refused, even if that's in a comment" with scenarios {
+  with_tool(() => {
+    (end, name) = each(
+      ("\u{2028}", "U+2028"),
+      ("\u{2029}", "U+2029"),
+      ("\u{85}", "U+0085"),
+      ("\u{B}", "U+000B"),
+      ("\u{C}", "U+000C"),
+    )
+    for (table, line) in [
+      ("# parts{end}林 ⿰木木{end}", 1),
+      ("林{end}⿰木木", 1),
+      ("林 ⿰木木\n{end}", 2),
+      ("士 土\r\n\r林 ⿰木木 # a wood{end}\n\u{2028}", 3),
+    ] {
+      expect run_with_table(table, "⿰王林，⿰王⿰木木\n") == failure(
+        "components, line {line}: {name} is a line end that a table can't have: use LF, CR LF or CR"
+      )
+      expect read_file("list") == old_list
+    }
+  })
+}
+
 test "a table may be typed with full-width spaces" with scenarios {
   with_tool(() => {
     wide = "\u{3000}"
