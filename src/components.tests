@@ -127,3 +127,27 @@ test "a table has the same forms, or mistake and line, however it's typed" (line
     expect meaning(typed) == expected
   }
 }
+
+// All that end a line in Unicode's rules for breaking lines, UAX #14.
+const unicode_line_ends: List<Text> = [
+  "\n",
+  "\r\n",
+  "\r",
+  "\u{B}",
+  "\u{C}",
+  "\u{85}",
+  "\u{2028}",
+  "\u{2029}",
+]
+
+type AnyEnd = Int where 0 <= it < unicode_line_ends.size
+type ShownLines = List<(TypedLine, AnyEnd)> where it.size <= 4
+
+test "a table is refused, or means all that an editor shows on its lines" (lines: ShownLines) {
+  var typed = "", shown = ""
+  for (line, end) in lines {
+    typed.add(line.text() + unicode_line_ends[end])
+    shown.add(line.text() + "\n")
+    if meaning(typed) is :accepted(_) { expect meaning(typed) == meaning(shown) }
+  }
+}
