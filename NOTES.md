@@ -58,6 +58,8 @@
 - A table of components is refused if it defines one twice, as a single other character, in terms of
   itself, or as more than a dictionary entry holds. So is one in which two components expand alike,
   as 土 and 士 would to ⿱十一.
+- A table that holds U+000B, U+000C, U+0085, U+2028 or U+2029, even in a comment, is refused at the
+  first of them, ahead of any mistake in its definitions.
 - `convert --utf8` reads and writes the book in UTF-8, and works with every other option. A byte
   order mark or a U+FFFD is text like any other, and an entry's 1,024 bytes are measured in Zupu.
 - `convert` keeps damaged bytes, in either encoding, and reports each run of them once. `encode` and

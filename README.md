@@ -107,7 +107,8 @@ again. Runs take turns to save a list, so of two at once only one succeeds. Thes
   a wrong name a code.
 - **Known components** are in a UTF-8 table like sample/components.txt. The standard form has them
   all expanded. It never rearranges or substitutes, so ⿲木木木 and ⿰木⿰木木 are two forms.
-  - A table's lines end at LF, at CR LF or at a CR alone, and messages count them that way.
+  - A table's lines end at LF, at CR LF or at a CR alone, and messages count them that way. A table
+    that holds U+000B, U+000C, U+0085, U+2028 or U+2029 is refused, even if that's in a comment.
   - A full-width space, U+3000, counts wherever an ordinary one does in a table.
 - **The dictionary** has 65,534 codes, U+F0000 to U+FFFFD, or fewer with `--max-codes`. An entry holds
   a form of up to 1,024 bytes of Zupu, even with `--utf8`. A description that doesn't fit is kept as

@@ -11,6 +11,7 @@ import ./shape { Shape, is_valid, shape_of, spelled_all, written, written_all }
 const full_width_space = "\u{3000}"  // what a Chinese keyboard gives for a space
 
 pub type Mistake =
+  | other_line_end(Char)
   | not_a_definition
   | defined_twice(Char)
   | contains_itself(Char)
@@ -21,6 +22,9 @@ pub data BadLine { line: Int, mistake: Mistake }
 
 pub fn BadLine.message(self) -> Text {
   reason = match @mistake {
+    :other_line_end(end) =>
+      "U+{Int(end).hex(4).upper_ascii()} is a line end that a table can't have: "
+        + "use LF, CR LF or CR"
     :not_a_definition => "expected a component and one finished description, as in 林 ⿰木木"
     :defined_twice(component) => "{component} is defined twice"
     :contains_itself(component) => "{component} contains itself"
@@ -230,8 +234,10 @@ fn read_definitions(text: Str) -> Map<Char, Definition> {
     every component, _ in result { description.role(component) is :part }
   }
 
+  rows = lines_of(text)
+  check_line_ends(rows)
   var definitions = Map<Char, Definition>()
-  for index, row in lines_of(text) {
+  for index, row in rows {
     line = index + 1
     (content, _) = row.cut('#')
     if content.is_blank() { continue }
@@ -248,6 +254,17 @@ fn read_definitions(text: Str) -> Map<Char, Definition> {
 // A table's line ends at LF, at CR LF or at a CR alone.
 fn lines_of(text: Str) -> List<Str> {
   text.trim_prefix("\u{FEFF}").lines().flat_map(line => line.split('\r').list())
+}
+
+// An editor may show these as line ends too, and a comment would hide the definitions after one.
+fn check_line_ends(rows: [Str]) {
+  for index, row in rows {
+    for character in row.chars {
+      if character is '\u{B}' | '\u{C}' | '\u{85}' | '\u{2028}' | '\u{2029}' {
+        fail BadLine { line: index + 1, mistake: :other_line_end(character) }
+      }
+    }
+  }
 }
 
 // One character can't be defined as another, since that would replace a variant by a lookalike.
