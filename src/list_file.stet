@@ -51,6 +51,8 @@ pub fn FoundList.check_replaceable(
 // Saves both lists, unless something would now be lost. The whole list takes its place last, so
 // that it stays as it was if the new rows can't be saved.
 pub fn FoundList.replace(self, list: Path, new: Path?, rows: Dictionary) {
+  claim before Disk.publish(_, _, _) { FoundList.check_unchanged returned _ }
+
   @check_in_place(list)
   draft.save(
     list,

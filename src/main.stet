@@ -7,6 +7,7 @@ import system
 import ./components { BadLine, Components }
 import ./converter { CodeInBook, Converter, Output }
 import ./dictionary { Capacity, Dictionary, max_codes }
+import ./draft
 import ./earlier { BadList, EarlierList }
 import ./list_file { FoundList, ListChanged, NotAList, WouldLose }
 import ./rules
@@ -135,6 +136,12 @@ fn convert(options: Convert) -> Exit {
           fresh.outcome(Output {}, book) == rules.converted(table, start.listing(), book)
         }
     }
+  }
+
+  // Files are replaced in just one place, and only those that were checked.
+  claim never uses files except [files.read, lock_list, draft.check_can_save, FoundList.replace]
+  claim before FoundList.replace(_, list, new, _) {
+    FoundList.check_replaceable(list: list, new: new) returned _
   }
 
   check_files(options.book, options.components, options.earlier, options.list, options.new)
