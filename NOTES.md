@@ -1,10 +1,7 @@
 # Notes
 
 ## Open questions
-- Is it right that `--utf8` differs from the three commands on a book with bytes that aren't UTF-8?
-  `encode` turns those into U+FFFD, so they're lost, and a name just before them gets a code. That
-  would break rules 4 and 7, so `--utf8` keeps and reports both, as `convert` does in a damaged Zupu
-  book. Its codes and list can then differ from those of `encode`'s output.
+None.
 
 ## Rules that must always hold
 1. My family's variant is never replaced by a lookalike: two descriptions share a code only if their
@@ -27,7 +24,8 @@
 11. All that holds of a first edition holds of a later one, except that its list may have unused
     rows.
 12. A book gets the same codes and the same list, whether I convert it in UTF-8 or in Zupu.
-13. A run without `--utf8` pays nothing for that option, in its answers or its speed.
+13. A run without `--utf8` pays nothing for that option, in its answers or its speed, except that
+    `decode` may keep its present speed on ASCII.
 14. A run never replaces a file that holds anything but a list.
 15. Saving `--list` never drops a row that's in that file, or gives its code to another form.
 16. No table that I name, and no definition in it, is silently ignored.
@@ -64,6 +62,8 @@
   order mark or a U+FFFD is text like any other, and an entry's 1,024 bytes are measured in Zupu.
 - `convert` keeps damaged bytes, in either encoding, and reports each run of them once. `encode` and
   `decode` write U+FFFD for each, report how many there were, and exit with 1.
+- `--utf8` keeps and reports a name that runs into bytes that aren't UTF-8, as rule 7 asks. So a
+  damaged book's codes and list can differ from those of `encode`'s output, which has U+FFFD there.
 - Reports and refusals give positions in the input, so with `--utf8` they count its UTF-8 bytes. A
   book's lines count from 1 and end only at LF, and its bytes count from 0.
 - A run whose reports can't all be written, as to a full disk or a closed pipe, exits with 2.

@@ -26,6 +26,9 @@ the run failed, in which case discard its output. Without `--earlier`, codes are
 each run, so `cat` a book's volumes into one run, and convert the book as it was typed. An option
 that takes a value can't be given twice, so keep all the components in one table.
 
+To keep the output and the reports in one file, write `> out 2>&1`. With `> out 2> out` they overwrite
+each other, and the exit code doesn't show it.
+
 ## UTF-8 or Zupu
 Without `--utf8`, `convert` reads and writes the Zupu encoding, below, and reports count its bytes.
 `encode` and `decode` go from and to UTF-8. Each command reads standard input if no file is named.
@@ -39,6 +42,8 @@ text like any other: it's kept, and its bytes count.
 
 **Convert a damaged UTF-8 book with `--utf8`.** That keeps and reports the bytes that aren't UTF-8,
 and any name that runs into them. `encode` turns them into U+FFFD, and the name then gets a code.
+So may a typist's editor. U+FFFD is only text, so a variant whose selector has become one gets the
+plain name's code, with no report.
 
 ## A second edition
 Once the font is drawn, give each run the last one's list, so that no code moves. You can correct
@@ -61,15 +66,21 @@ The list keeps its three rows and gains one, and tmp/new.tsv has just that one, 
   description.
 - **The table may grow,** since earlier forms are matched as today's table expands them. The list is
   refused if that makes a form too long, gives two rows one form, or makes a form differ from its
-  "first typed as", as forgetting the table does. So is a list that's malformed or skips a code. It
-  may have a byte order mark, empty lines and a table's line ends.
-- **`--new`** has only what this run added, so send it on before the next run replaces it.
+  "first typed as". So is a list that's malformed or skips a code. It may have a byte order mark,
+  empty lines and a table's line ends.
+- **`--new`** has only what this run added, so send it on before the next run replaces it. Even
+  repeating the same edition leaves it with only its header.
 - **A run that fails** leaves the list as it was, unless the disk fails just after the whole new one
-  has taken its place. `--new` is saved first, so it always has the rows that the list gained.
+  has taken its place. `--new` is saved first, so it always has the rows that the list gained. After
+  a failure it may have codes that the list lacks, so don't send it on.
+
+**Forgetting the table can go unnoticed, and split a name.** It's only caught if some row was first
+typed with a component. Otherwise ⿰王林 gets a new code beside ⿰王⿰木木's, and from then on the list
+is refused with the table. A table that drops or redefines a component can go unnoticed too.
 
 **A list that has lost its last rows, or is another book's, can go unnoticed.** Then a code that's
-already drawn may be given to another form. A table that drops or redefines a component can go
-unnoticed too, if the list has that component unexpanded.
+already drawn may be given to another form. So can a list that's been altered: a tool that normalizes
+it to NFC turns the variant U+F91F into the plain 蘭, which then gets the variant's code.
 
 ## What a run may replace
 A run that would do one of these exits with 2 before it reads the book, and changes no file:
@@ -101,6 +112,12 @@ again. Runs take turns to save a list, so of two at once only one succeeds. Thes
 - **An omitted part** can go unnoticed, since a description has no closing mark. A Han character
   that follows at once is taken for that part, and nothing is reported. The list shows each form as
   it was first typed, with its line, for proofreading.
+- **A piece of a broken name** gets a code if it's a description itself, as ⿱日月 does in
+  ⿲王？⿱日月. It stays on the list, and the report doesn't mention it.
+- **A book can't mention an operator.** In ⿰表示左右, ⿰表示 is taken for a name. Punctuation after
+  the operator keeps the text, but is reported in every run.
+- **A selector that has come apart from its name,** by a line break, markup or a zero-width space,
+  isn't reported, and the variant gets the plain name's code. So does a name that's marked with 〾.
 - **Damage.** A finished description that damaged bytes follow at once is kept as typed, and
   reported, since they may have been its selector. A character that's cut off by the end of the book
   is damage too. But damage that hides an operator, or leaves other valid characters, can still give
@@ -169,18 +186,20 @@ These are proved too:
 - The converter never loops forever on a piece. The only thing in a book that makes it refuse is a
   code that isn't on the earlier list.
 - A run fails if a write of its reports does.
+- `convert` saves neither list until it has made its checks of what it would replace, and of whether
+  the `--list` file has changed. That those checks are right, and come late enough, is only tested.
 - Each character reads back from its Zupu bytes, and no other bytes read as that character.
 
 The proofs stop short of these, which are only tested:
-- Reading the options, opening the files that they name, and refusing a file that has two jobs.
-- Reading a table's lines into definitions, whatever its line ends and spaces, that putting those in
-  order comes to an end, and that a table with no mistake is accepted.
+- Reading the options, refusing one that's given twice, opening the files that they name, and
+  refusing a file that has two jobs, isn't a list or has a row that would be lost.
+- Reading a table's lines into definitions, whatever its line ends and spaces, refusing other line
+  ends, that ordering the definitions comes to an end, and that a table with no mistake is accepted.
 - Reading an earlier list's lines and fields, that each row is taken and has its own code, that a
   sound list is accepted, and which line is at fault.
 - Wording and printing the reports, including what each operator still needs, and where a refused
-  book's code is. Writing the list's rows as text, choosing those for `--new`, saving both, and
-  keeping two runs from adding to one list at once. That last check misses a list that's replaced
-  during a run, as REVIEWS.md shows.
+  book's code is. Writing the list's rows as text, choosing those for `--new`, saving both,
+  noticing a list that changes during a run, and keeping two runs from saving one list at once.
 - With `--utf8`, a report's line and byte, and that converting the output again changes nothing.
 - The `encode` and `decode` commands, apart from the transcoding that `--utf8` shares.
 - Real memory, since the proofs limit lengths and not allocations. test/memory.py measures it.
@@ -193,6 +212,8 @@ src/model.tests compares the book, the reports and the whole list with a slow mo
 books and tables, and on chains of editions, each of which it also converts again. It does both in
 UTF-8 and in Zupu.
 src/components.tests types generated tables with mixed line ends and spaces.
+src/main.tests draws the files that a run would replace, and has a second run or a newer list arrive
+at each of its file operations. test/saves.py races real runs, and test/readme.py runs the examples.
 test/roles.py tries each assigned character against Unicode's own data, and test/largest.py runs the
 program at its limits.
 
@@ -200,5 +221,6 @@ On one core, a 245 MB book with a description on every fifth line converts in ab
 of 20 million descriptions in about 2 s. Both take under 15 MB of memory, as does a 5 GB book. A
 dictionary with every entry full takes 140 MB, and a table of 217,000 of the longest forms 500 MB,
 or 1.4 GB if each is typed out in full. The largest earlier list, 400 MB, takes 215 MB and about
-2.5 s, or 620 MB if its lines end with a CR alone.
+2.5 s, or 620 MB if its lines end with a CR alone. Checking the rows of another such list at
+`--list` takes 2 s more.
 With `--utf8`, a 245 MB book takes about 0.6 s and a 5 GB one 13 s, in under 15 MB.
