@@ -10,6 +10,9 @@ data Abandoned {}
 
 // Fails as a save would at its start, and leaves the file as it is.
 pub fn check_can_save(path: Path) {
+  claim io.save_with never returned _
+  claim never uses files except [io.save_with]
+
   io.save_with(path, _ => fail Abandoned {}) catch Abandoned(_) {}
 }
 

@@ -139,7 +139,13 @@ fn convert(options: Convert) -> Exit {
   }
 
   // Files are replaced in just one place, and only those that were checked.
-  claim never uses files except [files.read, lock_list, draft.check_can_save, FoundList.replace]
+  claim never uses files except [
+    files.read,
+    io.open_to_write,
+    Disk.lock,
+    draft.check_can_save,
+    FoundList.replace,
+  ]
   claim before FoundList.replace(_, list, new, _) {
     FoundList.check_replaceable(list: list, new: new) returned _
   }
