@@ -88,7 +88,8 @@ A run that would do one of these exits with 2 before it reads the book, and chan
   empty, or have a list's header as their first line that isn't empty. /dev/null serves too.
 - **Lose a row.** Every row in the `--list` file has to be on the `--earlier` list, with the same code
   and the same text as its form. A malformed row counts as lost. Give that file as `--earlier`, or
-  delete it to start afresh, as you must to run the examples above again. `--new` may replace any list.
+  delete it to start afresh, as you must to run the examples above again. `--new` may replace any
+  list.
 
 If the `--list` file is created, removed, replaced or changed during a run, even if it's only saved
 again, the run exits with 2 and leaves it and `--new` as it finds them. Discard the output, and run it

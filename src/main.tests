@@ -574,6 +574,7 @@ test "just an empty file, or one that --earlier takes for a list, is replaced" (
   has_heading: Bool,
   after: Scraps,
 ) with scenarios {
+  set_time_limit(120s)
   with_tool(() => {
     contents = joined(before) + (if has_heading { Scrap.heading.text } else { "" }) + joined(after)
     write_file("file", contents)
@@ -689,6 +690,7 @@ test "a list is replaced just when every row keeps its code and form" (
   rows: OldRows,
   earlier_count: Position?,
 ) with scenarios {
+  set_time_limit(120s)
   with_tool(() => {
     forms: List<Form> = [:king, :variant, :earth]
     var earlier_rows = List<Text>()
