@@ -271,7 +271,7 @@ pub proof fn the_list_is_exact(known: Components, start: Listing, book: [u8], at
   rows_count_their_users(known, Context { listing: start }, book, listing, at)
 }
 
-// Rule 9: whatever the book holds, each earlier row keeps its code, its form and its spelling.
+// Rule 7: whatever the book holds, each earlier row keeps its code, its form and its spelling.
 pub proof fn earlier_rows_stay(known: Components, start: Listing, book: [u8]) {
   spec listing = converted(known, start, book).listing
   claim listing.earlier_forms == start.earlier_forms and listing.rows.size >= start.rows.size
@@ -282,7 +282,7 @@ pub proof fn earlier_rows_stay(known: Components, start: Listing, book: [u8]) {
   rows_last(known, Context { listing: start }, book)
 }
 
-// Rule 7: if the bytes after a name aren't a character, they may once have been its selector. So
+// Rule 3: if the bytes after a name aren't a character, they may once have been its selector. So
 // whatever is on the list, the name comes out as typed, adds no row or use, and is reported.
 pub proof fn a_name_before_damage_is_kept(
   known: Components,
@@ -310,7 +310,7 @@ pub spec fn reopened(listing: Listing) -> Listing {
   Listing { ..listing, rows: listing.rows.map(row => row.unused()), earlier_forms: forms }
 }
 
-// Rule 10: converting a converted book again, with its own list, gives the same book and rows.
+// Rule 8: converting a converted book again, with its own list, gives the same book and rows.
 pub proof fn converting_again_changes_nothing(known: Components, start: Listing, book: [u8]) {
   spec first = converted(known, start, book)
   spec again = converted(known, reopened(first.listing), first.book)

@@ -54,7 +54,7 @@ spec fn with_codes(known: Components, listing: Listing, book: [u8]) -> [u8] {
   }
 }
 
-// Rules 3, 4 and 7: an intact description whose form is on the final list comes out as that row's
+// Rules 3 and 4: an intact description whose form is on the final list comes out as that row's
 // code. Every other byte comes out as it went in, even if it isn't UTF-8.
 pub proof fn only_listed_forms_are_replaced(known: Components, start: Listing, book: [u8]) {
   spec outcome = converted(known, start, book)
@@ -67,7 +67,7 @@ pub proof fn only_listed_forms_are_replaced(known: Components, start: Listing, b
   decodes_the_passages(known, outcome.listing, book, Spot {})
 }
 
-// Rule 12: a book gets the same list in UTF-8 as in Zupu, and so each form gets the same code.
+// Rule 9: a book gets the same list in UTF-8 as in Zupu, and so each form gets the same code.
 pub proof fn either_encoding_gives_one_list(known: Components, start: Listing, book: Str) {
   spec in_zupu = rules.converted(known, start, encoding.spelled_text(book))
   claim converted(known, start, book).listing == in_zupu.listing
