@@ -16,18 +16,22 @@ pub fn check_can_save(path: Path) {
   io.save_with(path, _ => fail Abandoned {}) catch Abandoned(_) {}
 }
 
-// Calls `confirm` once what `fill` adds is on the disk, and replaces the file unless that fails.
-// A save that `takes_turn` keeps out all others of that file, even if it doesn't exist yet.
+// A file's next contents, which are on the disk but haven't taken its place. If it's dropped
+// without being published, it's removed.
+pub unique type Draft { target: Path, folder: system.OpenFile, file: io.File, id: system.FileId }
+  cleanup Disk.unlink(id)
+
+// Writes and syncs what `fill` adds. Returns none for /dev/null, which has nothing to replace.
+// A draft that `takes_turn` keeps out all others of that file, even if it doesn't exist yet.
 // Whichever comes second fails with `busy`.
-pub fn save<E>(
+pub fn write(
   path: Path,
   takes_turn: Bool,
   fill: fn(fn([u8]) fails io.Error) fails io.Error,
-  confirm: fn() fails E | io.Error,
-) {
+) -> Draft? {
   if io.stat(path) is some(stat) and stat.kind != :file {
     check_can_save(path)  // Only /dev/null passes.
-    return confirm()
+    return none
   }
 
   target = file_details.resolve_link(path)
@@ -37,17 +41,23 @@ pub fn save<E>(
   }
 
   handle = begin(folder, last_name(target), takes_turn) catch reason { fail io.error(path, reason) }
-  draft = io.File.of(handle, path.display())
-  {
-    file_changes.write_from(draft, 0, writer => fill(bytes => writer.add(bytes)))
-    draft.sync()
-    confirm()
-    publish(draft)
-  } catch failure {
-    _ = Disk.unlink(draft.handle)
-    fail failure
+  draft = Draft { target, folder, id: handle.id(), file: io.File.of(handle, path.display()) }
+  file_changes.write_from(draft.file, 0, writer => fill(bytes => writer.add(bytes)))
+  draft.file.sync()
+  draft
+}
+
+// Puts what `write` returned in the file's place.
+pub fn publish(take written: Draft?) {
+  draft = take written else return
+  match Disk.publish(draft.file.handle, even_if_canceled: false, stays_open: false) {
+    :done => {}
+    :failed(reason) => fail draft.file.error(reason)
+    :timed_out | :canceled | :malformed => fail draft.file.error(:other)
   }
 
+  target = draft.target
+  draft.cancel_cleanup()
   io.sync_parent(target)
 }
 
@@ -68,13 +78,5 @@ fn begin(folder: system.OpenFile, name: [u8], takes_turn: Bool) -> system.OpenFi
       :ok(draft) => draft
       :failed(reason) => fail reason
     }
-  }
-}
-
-fn publish(draft: io.File) {
-  match Disk.publish(draft.handle, even_if_canceled: false, stays_open: false) {
-    :done => {}
-    :failed(reason) => fail draft.error(reason)
-    :timed_out | :canceled | :malformed => fail draft.error(:other)
   }
 }

@@ -54,25 +54,18 @@ pub fn FoundList.replace(self, list: Path, new: Path?, rows: Dictionary) {
   claim before Disk.publish(_, _, _) { FoundList.check_unchanged returned _ }
 
   @check_in_place(list)
-  draft.save(
-    list,
-    takes_turn: true,
-    add => rows.write_list(add),
-    () => {
-      path = new else return @check_unchanged(list)
-      draft.save(
-        path,
-        takes_turn: false,
-        add => rows.write_new_rows(add),
-        () => {
-          @check_unchanged(list)
-          check_new(path)
-        },
-      )
+  list_draft = draft.write(list, takes_turn: true, add => rows.write_list(add))
+  if new is some(path) {
+    new_draft = draft.write(path, takes_turn: false, add => rows.write_new_rows(add))
+    @check_unchanged(list)
+    check_new(path)
+    draft.publish(new_draft)
+    @check_in_place(list)
+  } else {
+    @check_unchanged(list)
+  }
 
-      @check_in_place(list)
-    },
-  )
+  draft.publish(list_draft)
 }
 
 // A Stat alone misses an edit that keeps the file's size and time.
