@@ -1,5 +1,6 @@
 // Reads the list that an earlier run saved, so that the next edition keeps its codes.
 
+import io
 import ./components { Components }
 import ./description
 import ./dictionary { Capacity, Dictionary, code_name, header, max_form_bytes }
@@ -32,6 +33,16 @@ pub fn BadList.message(self) -> Text {
   }
 
   "line {@line}: {reason}"
+}
+
+pub fn read(path: Path, known: Components, capacity: Capacity) -> Dictionary {
+  claim if succeeds {
+    result.listing().is_fresh() and result.listing().capacity == capacity
+  }
+
+  var list = EarlierList(capacity)
+  io.reader(path).each_line(text => list.add_lines(text, known))
+  list.finish()
 }
 
 // As much of a list as has been read.

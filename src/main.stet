@@ -1,16 +1,15 @@
 // The command line, and the program's reading and writing.
 
 import cli
-import file_details
 import io
 import system
 import ./components { BadLine, Components }
 import ./converter { CodeInBook, Converter, Output }
 import ./dictionary { Capacity, Dictionary, max_codes }
 import ./draft
-import ./earlier { BadList, EarlierList }
-import ./list_file { FoundList, ListChanged, NotAList, WouldLose }
+import ./earlier { BadList }
 import ./rules
+import ./saving { Files, Lists, Refusal }
 import ./transcoder { Direction, Transcoder }
 import ./utf8_book { Utf8Book }
 
@@ -44,65 +43,6 @@ table Exit | code: u8 {
   failed   | 2
 }
 
-// Which of a run's results would go to a file that has another job.
-type SharedFile = reports | output | list | new
-
-// Refuses a run that would write to an input, or save a list over anything else that it uses.
-// Only `list` may replace the earlier one.
-fn check_files(
-  input: cli.File?,
-  table: cli.File? = none,
-  earlier_list: cli.File? = none,
-  list: cli.File? = none,
-  new: cli.File? = none,
-) {
-  var in_use: List<Path> = [input?.path() else "/dev/stdin"]
-  if table is some(file) { in_use.push(file.path()) }
-  var inputs = copy in_use
-  if earlier_list is some(file) { inputs.push(file.path()) }
-  if is_file_among("/dev/stderr", inputs) { fail SharedFile.reports }
-  if is_file_among("/dev/stdout", inputs) { fail SharedFile.output }
-
-  in_use.extend(["/dev/stdout", "/dev/stderr"])
-  if list is some(file) and is_file_among(file.path(), in_use) { fail SharedFile.list }
-
-  if new is some(file) {
-    // A save follows a link even to a file that isn't there yet.
-    target = file_details.resolve_link(file.path())
-    if list is some(other) { in_use.push(file_details.resolve_link(other.path())) }
-    if (inputs + in_use).any(other => is_one_file(target, other)) { fail SharedFile.new }
-  }
-}
-
-// Whether the paths name one file, which needn't exist yet.
-fn is_one_file(a: Path, b: Path) -> Bool {
-  if io.exists(a) or io.exists(b) { return is_file_among(a, [b]) }
-  io.is_within(a, b) and io.is_within(b, a)
-}
-
-// A terminal, a socket or /dev/null can do several jobs at once.
-fn is_file_among(path: Path, others: [Path]) -> Bool {
-  io.stat(path)?.kind == :file and others.any(other => io.is_same_file(path, other))
-}
-
-// Of two runs that add to one list at once, only one can save it. This stops the other early.
-data ListInUse {}
-
-// Keeps other later editions from this list until the result is dropped.
-fn lock_list(path: Path) -> io.File? {
-  if io.stat(path)?.kind != :file { return none }
-  file = io.open_to_write(path, create: false)
-
-  // The byte is far past the end, since some disks don't let a locked one be read.
-  match Disk.lock(file.handle, 1 << 62, 1, :exclusive) {
-    :done | :failed(:unsupported) => {}
-    :failed(:busy) => fail ListInUse {}
-    :failed(reason) => fail file.error(reason)
-  }
-
-  file
-}
-
 spec fn is_table_for(options: Convert, known: Components) -> Bool {
   if options.components is none {
     every character: Char { known.known_form(character) is none }
@@ -117,7 +57,7 @@ spec fn is_start_for(options: Convert, known: Components, start: Dictionary) -> 
     and if options.earlier is none {
       start.listing().rows.is_empty()
     } else {
-      any read_earlier(_, table, _) returned found { table == known and identical(found, start) }
+      any earlier.read(_, table, _) returned found { table == known and identical(found, start) }
     }
 }
 
@@ -144,49 +84,32 @@ fn convert(options: Convert) -> Exit {
     io.open_to_write,
     Disk.lock,
     draft.check_can_save,
-    FoundList.replace,
+    Lists.save,
   ]
-  claim before FoundList.replace(_, list, new, _) {
-    FoundList.check_replaceable(list: list, new: new) returned _
+  claim before Lists.save(saved, _) {
+    any Lists.check_replaceable(checked, _) returned _ { identical(checked.files, saved.files) }
   }
 
-  check_files(options.book, options.components, options.earlier, options.list, options.new)
-  list = options.list.path()
-  new = options.new?.path()
-  found = FoundList(list)
-  known = if options.components is some(file) {
-    components.parse(io.read_text(file.path()))
+  files = Files {
+    book: options.book?.path(),
+    table: options.components?.path(),
+    earlier: options.earlier?.path(),
+    list: options.list.path(),
+    new: options.new?.path(),
+  }
+
+  var lists = Lists(files)
+  known = if files.table is some(path) {
+    components.parse(io.read_text(path))
   } else {
     Components()
   }
 
-  _lock = if options.earlier is none { none } else { lock_list(list) }
-  var first_rows = Dictionary(options.max_codes)
-  {
-    if options.earlier is some(file) {
-      first_rows = read_earlier(file.path(), known, options.max_codes)
-    }
-
-    found.check_replaceable(list, new, options.earlier?.path(), first_rows)
-  } catch failure {
-    found.check_in_place(list)  // A list that was read while it was being written isn't at fault.
-    fail failure
-  }
-
+  first_rows = lists.prepare(known, options.max_codes)
   var converter = Converter(known, first_rows)
-  exit = print_converted(io.reader_or_stdin(options.book?.path()), edit converter, options.utf8)
-  found.replace(list, new, converter.dictionary)
+  exit = print_converted(io.reader_or_stdin(files.book), edit converter, options.utf8)
+  lists.save(converter.dictionary)
   exit
-}
-
-fn read_earlier(path: Path, known: Components, capacity: Capacity) -> Dictionary {
-  claim if succeeds {
-    result.listing().is_fresh() and result.listing().capacity == capacity
-  }
-
-  var list = EarlierList(capacity)
-  io.reader(path).each_line(text => list.add_lines(text, known))
-  list.finish()
 }
 
 spec fn outcome_of(converter: Converter, book: [u8], is_utf8: Bool) -> rules.Outcome {
@@ -263,7 +186,7 @@ fn write_reports(lines: Str) {
 }
 
 fn transcode(options: Transcode, direction: Direction) -> Exit {
-  check_files(options.file)
+  saving.check_streams([options.file?.path() else "/dev/stdin"])
   var transcoder = Transcoder(direction, :marked)
   each_piece(options.file, (piece, is_last) => io.write_stdout(transcoder.feed(piece, is_last)))
   if transcoder.marked_bytes == 0 { return :clean }
@@ -299,13 +222,6 @@ fn run(command: Command) -> Exit {
   }
 }
 
-const list_changed = "--list changed during the run, or another run is saving it"
-
-// The list is busy if it shrinks while it's read, or if another run has the turn to save it.
-fn is_list_busy(command: Command, error: io.Error) -> Bool {
-  command is :convert(options) and error == io.error(options.list.path(), :busy)
-}
-
 fn main() -> u8 {
   // Nothing is added to a converted book, and the exit code doesn't hide its reports.
   claim never uses Stdout except [print_converted, transcode, cli.read, cli.report]
@@ -319,7 +235,6 @@ fn main() -> u8 {
   command = cli.read<Command>("zupu", reject_repeats: true) catch e { return cli.report(e) }
   exit = run(command) catch failure {
     message: Text = match failure {
-      io.Error(error) if is_list_busy(command, error) => list_changed
       io.Error(error) => error.unquoted()
       BadLine(bad) => "components, {bad.message()}"
       BadList(bad) => "earlier list, {bad.message()}"
@@ -327,15 +242,7 @@ fn main() -> u8 {
         "{code.place.describe()}: this is already a code, but not one of the earlier list's"
       CodeInBook(code) =>
         "{code.place.describe()}: this is already a code, so convert the book as it was typed"
-      ListInUse(_) => "another run is making an edition with this --list"
-      ListChanged(_) => list_changed
-      NotAList(file) => "{file.option} names a file that's not a list, and saving would replace it"
-      WouldLose(row) => "saving --list would lose the row on its line {row.line}: "
-        + "give that file as --earlier, or delete it to start afresh"
-      SharedFile(:reports) => return Exit.failed.code  // A message would be written into the input.
-      SharedFile(:output) => "the output needs a file of its own"
-      SharedFile(:list) => "--list needs a file of its own"
-      SharedFile(:new) => "--new needs a file of its own"
+      Refusal(refusal) => refusal.message() else return Exit.failed.code
     }
 
     return io.report(Exit.failed.code, "zupu: {system.unquoted_line(message)}")
