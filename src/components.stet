@@ -6,6 +6,7 @@ part proofs/components
 import ./description { is_finished, is_selector_next }
 import ./dictionary { max_form_bytes }
 import ./encoding { reading }
+import ./lines
 import ./shape { Shape, is_valid, shape_of, spelled_all, written, written_all }
 
 const full_width_space = "\u{3000}"  // what a Chinese keyboard gives for a space
@@ -234,7 +235,7 @@ fn read_definitions(text: Str) -> Map<Char, Definition> {
     every component, _ in result { description.role(component) is :part }
   }
 
-  rows = lines_of(text)
+  rows = lines.of_text(text)
   check_line_ends(rows)
   var definitions = Map<Char, Definition>()
   for index, row in rows {
@@ -249,11 +250,6 @@ fn read_definitions(text: Str) -> Map<Char, Definition> {
   }
 
   definitions
-}
-
-// A table's line ends at LF, at CR LF or at a CR alone.
-fn lines_of(text: Str) -> List<Str> {
-  text.trim_prefix("\u{FEFF}").lines().flat_map(line => line.split('\r').list())
 }
 
 // An editor may show these as line ends too, and a comment would hide the definitions after one.

@@ -3,8 +3,6 @@
 
 must only panic explicitly
 
-import ./encoding
-
 // The codes are Unicode's private-use plane 15, so that a font can be drawn for them.
 pub const first_code = 0xF0000
 pub const max_codes = 65_534
@@ -12,13 +10,11 @@ pub const max_codes = 65_534
 // The room in one entry. A character of 64 strokes takes about 256 bytes, stroke by stroke.
 pub const max_form_bytes = 1024
 
-pub const header = "code\tform\tuses\tfirst line\tfirst typed as"
-
 pub type Capacity = Int where 1 <= it <= max_codes
 
 pub fn is_code(character: Char) -> Bool { first_code <= Int(character) < first_code + max_codes }
 
-data Entry { uses: Int, first_line: Int, first_typed: List<u8> }
+pub data Entry { uses: Int, first_line: Int, first_typed: List<u8> }
 
 fn Entry.count_use(edit self, line: Int) {
   if @uses == 0 { @first_line = line }
@@ -122,14 +118,21 @@ pub fn Dictionary.new(capacity: Capacity) -> Dictionary {
   Dictionary { capacity, entries: Map() }
 }
 
+pub fn Dictionary.size(self) -> Size { @entries.size }
+
 pub fn Dictionary.earlier_rows(self) -> Size { @earlier_forms.size }
 
-// The form that the earlier list gives a code, which is named as the list writes it.
-pub fn Dictionary.earlier_form(self, code: Str) -> [u8]? {
-  point = try code.trim_prefix("U+").parse_digits(16)
-  if not (first_code <= point < first_code + @earlier_forms.size) { return none }
-  position = point - first_code
-  if code == code_name(position) { @earlier_forms[position][..] } else { none }
+// A row's form as the list has it, which for an earlier row isn't by today's table.
+pub fn Dictionary.listed_form(self, position: Size) -> [u8] {
+  require position < @size()
+
+  @earlier_forms.get(position) else @entries.key_at(position)
+}
+
+pub fn Dictionary.entry(self, position: Size) -> read Entry {
+  require position < @size()
+
+  @entries.value_at(position)
 }
 
 // Why an earlier row can't have the next code.
@@ -202,30 +205,4 @@ fn code_at(position: Int) -> Char {
   claim Int(result) == first_code + position
 
   Char.of(u32(first_code + position)) else panic("plane 15 holds only characters")
-}
-
-// A code as the list writes it.
-pub fn code_name(position: Int) -> Text {
-  require 0 <= position <= max_codes
-
-  "U+{(first_code + position).hex(5).upper_ascii()}"
-}
-
-// Passes each line of the list of characters to be drawn, which is a table with tabs.
-pub fn Dictionary.write_list<E>(self, add: fn([u8]) fails E) { @write_rows(0, add) }
-
-// The same, with only the rows that this run added.
-pub fn Dictionary.write_new_rows<E>(self, add: fn([u8]) fails E) {
-  @write_rows(@earlier_rows(), add)
-}
-
-fn Dictionary.write_rows<E>(self, first: Size, add: fn([u8]) fails E) {
-  add("{header}\n")
-  for position in first..@entries.size {
-    listed_form = @earlier_forms.get(position) else @entries.key_at(position)
-    form = encoding.decode(listed_form) else panic("a form is whole characters")
-    entry = @entries.value_at(position)
-    typed = encoding.decode(entry.first_typed) else panic("a description is whole characters")
-    add("{code_name(position)}\t{form}\t{entry.uses}\t{entry.first_line}\t{typed}\n")
-  }
 }

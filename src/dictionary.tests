@@ -1,3 +1,6 @@
+import ./encoding
+import ./list_text
+
 fn Dictionary.code_of(edit self, form: Str, typed: Str = "⿰木木", line: Int = 1) -> Char? {
   @resolve(encoding.encode(form), encoding.encode(typed), line)
 }
@@ -10,7 +13,7 @@ fn Dictionary.carry(edit self, form: Str, listed_form: Str) {
 
 fn Dictionary.rows(self) -> List<Text> {
   var list = List<u8>()
-  @write_list(line => list.extend(line))
+  list_text.write_all(self, line => list.extend(line))
   list.utf8_lossy().lines()[1..].map(line => "{line}")
 }
 
@@ -27,7 +30,7 @@ test "the list counts each form's uses, and gives the first" {
   _ = dictionary.code_of("⿱⿰木木火", "⿱林火", 3)
   _ = dictionary.code_of("⿰口土", "⿰口土", 4)
   _ = dictionary.code_of("⿱⿰木木火", "⿱⿰木木火", 5)
-  dictionary.write_list(line => list.extend(line))
+  list_text.write_all(dictionary, line => list.extend(line))
   expect list.utf8_lossy().lines() == [
     "code\tform\tuses\tfirst line\tfirst typed as",
     "U+F0000\t⿱⿰木木火\t2\t3\t⿱林火",

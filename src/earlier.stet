@@ -2,9 +2,8 @@
 
 import io
 import ./components { Components }
-import ./description
-import ./dictionary { Capacity, Dictionary, code_name, header, max_form_bytes }
-import ./encoding
+import ./dictionary { Capacity, Dictionary, max_form_bytes }
+import ./list_text { ListedRow, NoHeader, RowFinder, code_name, header, read_row }
 
 // Rows count from 0, as their codes do.
 pub type Fault =
@@ -46,7 +45,7 @@ pub fn read(path: Path, known: Components, capacity: Capacity) -> Dictionary {
 }
 
 // As much of a list as has been read.
-pub type EarlierList { dictionary: Dictionary, line: Int = 0, has_header: Bool = false }
+pub type EarlierList { dictionary: Dictionary, finder: RowFinder = RowFinder() }
   claim @dictionary.listing().is_fresh()
 
 pub spec fn EarlierList.capacity(self) -> Capacity { @dictionary.listing().capacity }
@@ -57,20 +56,14 @@ pub fn EarlierList.new(capacity: Capacity) -> EarlierList {
   EarlierList { dictionary: Dictionary(capacity) }
 }
 
-// Takes the text before the next LF or CR LF. As in a table, a CR alone ends a line too.
+// Takes the text before the next LF or CR LF.
 pub fn EarlierList.add_lines(edit self, text: [u8], known: Components) {
   claim @capacity() == (old self).capacity()
 
-  for line in text.split('\r') {
-    @line += 1
-    if line.is_empty() { continue }
-    if @has_header {
-      add_row(edit @dictionary, line, known) catch fault { fail BadList { line: @line, fault } }
-    } else if line == header.bytes {
-      @has_header = true
-    } else {
-      fail BadList { line: @line, fault: :no_header }
-    }
+  @finder.add(text, (line, row) => {
+    add_row(edit @dictionary, row, known) catch fault { fail BadList { line, fault } }
+  }) catch NoHeader { line } {
+    fail BadList { line, fault: :no_header }
   }
 }
 
@@ -79,14 +72,14 @@ pub fn EarlierList.finish(take self) -> Dictionary {
     result.listing().is_fresh() and result.listing().capacity == (old self).capacity()
   }
 
-  if not @has_header { fail BadList { line: 1, fault: :no_header } }
+  @finder.finish() catch NoHeader { line } { fail BadList { line, fault: :no_header } }
   @dictionary
 }
 
 fn add_row(edit dictionary: Dictionary, line: [u8], known: Components) {
   // A row is matched by its form as today's table expands it, which is also what was first typed.
   claim if succeeds {
-    read_fields(line) is some((_, listed, spelling))
+    read_row(line) is some(ListedRow { form: listed, first_typed: spelling, .. })
       and known.expanded(spelling) == known.expanded(listed)
       and dictionary.listing()
         == (old dictionary).listing().with_earlier_row(known.expanded(listed), listed, spelling)
@@ -96,7 +89,8 @@ fn add_row(edit dictionary: Dictionary, line: [u8], known: Components) {
   claim if (old dictionary).listing().is_fresh() { dictionary.listing().is_fresh() }
 
   row = dictionary.earlier_rows()
-  (code, listed_form, typed) = read_fields(line) else fail Fault.not_a_row
+  ListedRow { code, form: listed_form, first_typed: typed } =
+    read_row(line) else fail Fault.not_a_row
   if code != code_name(row) { fail Fault.out_of_order(row) }
 
   var form = List<u8>(), typed_form = List<u8>()
@@ -113,27 +107,4 @@ fn add_row(edit dictionary: Dictionary, line: [u8], known: Components) {
       :has_code(first) => Fault.same_form(first, row)
     }
   }
-}
-
-// Whether a line of another list is one of the earlier rows, by its code and the text of its form.
-pub fn has_row(dictionary: Dictionary, line: [u8]) -> Bool {
-  (code, form, _) = read_fields(line) else return false
-  dictionary.earlier_form(code) is some(listed_form) and listed_form == form
-}
-
-// Returns a row's code, form and first spelling. Its two numbers were only about the earlier book.
-fn read_fields(line: [u8]) -> (Str, List<u8>, List<u8>)? {
-  text = try line.utf8()
-  [code, form, uses, first_line, typed] = text.split('\t').list() else return none
-  if not is_whole_number(uses) or not is_whole_number(first_line) { return none }
-  (code, try read_description(form), try read_description(typed))
-}
-
-fn is_whole_number(field: Str) -> Bool {
-  not field.is_empty() and field.bytes.all(byte => byte.is_digit())
-}
-
-fn read_description(field: Str) -> List<u8>? {
-  typed = encoding.encode(field)
-  if description.is_whole(typed) { typed } else { none }
 }

@@ -8,7 +8,7 @@ fn parse(lines: [Text], table: Str = "林 ⿰木木", capacity: Capacity = 9) ->
 
 fn saved(dictionary: Dictionary) -> Text {
   var list = List<u8>()
-  dictionary.write_list(line => list.extend(line))
+  list_text.write_all(dictionary, line => list.extend(line))
   list.utf8_lossy()
 }
 

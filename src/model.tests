@@ -5,6 +5,7 @@ import ./components
 import ./converter { CodeInBook, Converter, Output }
 import ./dictionary { Dictionary }
 import ./earlier { BadList, EarlierList }
+import ./list_text
 import ./report { Place, Problem, Report }
 import ./utf8_book { Utf8Book }
 
@@ -304,8 +305,8 @@ fn convert(
   }
 
   var list = List<u8>(), new_list = List<u8>()
-  real.dictionary.write_list(line => list.extend(line))
-  real.dictionary.write_new_rows(line => new_list.extend(line))
+  list_text.write_all(real.dictionary, line => list.extend(line))
+  list_text.write_new(real.dictionary, line => new_list.extend(line))
   Edition { output, list: list.utf8_lossy(), new_list: new_list.utf8_lossy() }
 }
 

@@ -17,11 +17,10 @@ import file_details
 import io
 import xxh
 import ./components { Components }
-import ./dictionary { Capacity, Dictionary, header }
+import ./dictionary { Capacity, Dictionary }
 import ./draft
 import ./earlier
-
-const byte_order_mark = "\u{FEFF}"
+import ./list_text { NoHeader, RowFinder, is_empty_or_list }
 
 pub type Refusal =
   | reports_into_input
@@ -102,9 +101,9 @@ pub fn Lists.save(self, rows: Dictionary) {
   busy_means_changed(@files.list, () => {
     // What's there now may be something that can't have a draft, such as a folder.
     @check_same_stat()
-    list_draft = draft.write(@files.list, takes_turn: true, add => rows.write_list(add))
+    list_draft = draft.write(@files.list, takes_turn: true, add => list_text.write_all(rows, add))
     new_draft = if @files.new is some(new) {
-      draft.write(new, takes_turn: false, add => rows.write_new_rows(add))
+      draft.write(new, takes_turn: false, add => list_text.write_new(rows, add))
     } else {
       none
     }
@@ -195,28 +194,22 @@ fn check_new(new: Path) {
   }
 }
 
-// Finds the header where `EarlierList` would. It doesn't read by lines, since the file may be a
-// book, with a line of any length.
-fn is_empty_or_list(file: io.File) -> Bool {
-  var reader = file.reader()
-  if reader.fill(byte_order_mark.size) == 0 { return true }
-  if reader.buffered().starts_with(byte_order_mark) { reader.skip(byte_order_mark.size) }
-  while reader.fill(header.size + 1) > 0 and reader.buffered()[0] is '\r' | '\n' { reader.skip(1) }
-  reader.buffered().strip_prefix(header) is some([] | ['\r' | '\n', ..])
+// Refuses a list that has a row which isn't among the earlier ones in `kept`.
+fn check_rows_kept(list: io.File, kept: Dictionary) {
+  var finder = RowFinder()
+  list.each_line(text => finder.add(text, (line, row) => {
+    if not is_kept(row, kept) { fail Refusal.would_lose(line) }
+  })) catch NoHeader(_) {
+    fail Refusal.list_changed  // It had one a moment ago.
+  }
 }
 
-// Refuses a list that has a row which isn't among the earlier ones in `kept`. Its lines are counted
-// as an earlier list's are.
-fn check_rows_kept(list: io.File, kept: Dictionary) {
-  var line = 0, is_past_header = false
-  list.each_line(text => {
-    for row in text.split('\r') {
-      line += 1
-      if row.is_empty() { continue }
-      if is_past_header and not earlier.has_row(kept, row) { fail Refusal.would_lose(line) }
-      is_past_header = true
-    }
-  })
+// A row is kept if an earlier one has its code, and the same text as its form.
+fn is_kept(line: [u8], kept: Dictionary) -> Bool {
+  list_text.read_row(line) is some(row)
+    and list_text.code_position(row.code) is some(position)
+    and position < kept.earlier_rows()
+    and kept.listed_form(position) == row.form
 }
 
 // The rest of this file is how a run notices that --list has changed.
