@@ -8,10 +8,10 @@ import ./converter { CodeInBook, Converter, Output }
 import ./dictionary { Capacity, Dictionary, max_codes }
 import ./draft
 import ./earlier { BadList }
+import ./feeder { Feeder, is_covered, notes_in, outcome_of }
 import ./rules
 import ./saving { Files, Lists, Refusal }
-import ./transcoder { Direction, Transcoder }
-import ./utf8_book { Utf8Book }
+import ./transcoder { Direction, Encoding, Transcoder }
 
 // Gives each rare name character that's typed as a description of its parts one code.
 type Command =
@@ -67,7 +67,7 @@ fn convert(options: Convert) -> Exit {
     print_converted.calls.size == 1 and print_converted returned result
   }
 
-  claim before print_converted(_, _, is_utf8) { is_utf8 == options.utf8 }
+  claim before print_converted(_, _, encoding) { (encoding is :utf8) == options.utf8 }
   claim before print_converted(_, fresh, _) {
     any Converter.new(table, start) returned _ {
       is_table_for(options, table)
@@ -107,27 +107,20 @@ fn convert(options: Convert) -> Exit {
 
   first_rows = lists.prepare(known, options.max_codes)
   var converter = Converter(known, first_rows)
-  exit = print_converted(io.reader_or_stdin(files.book), edit converter, options.utf8)
+  encoding: Encoding = if options.utf8 { :utf8 } else { :zupu }
+  exit = print_converted(io.reader_or_stdin(files.book), edit converter, encoding)
   lists.save(converter.dictionary)
   exit
 }
 
-spec fn outcome_of(converter: Converter, book: [u8], is_utf8: Bool) -> rules.Outcome {
-  if is_utf8 {
-    utf8_book.from_zupu(converter.outcome(Output {}, transcoder.encoded(book)))
-  } else {
-    converter.outcome(Output {}, book)
-  }
-}
-
-fn print_converted(take input: io.Reader, edit converter: Converter, is_utf8: Bool) -> Exit {
+fn print_converted(take input: io.Reader, edit converter: Converter, encoding: Encoding) -> Exit {
   proved require input.position() == 0 and input.end == system.no_limit
   claim never uses files except [files.read]
 
   // What's printed, what's left to be listed and the exit code are those of the whole book.
   claim every book: List<u8> {
-    whole = outcome_of(old converter, book, is_utf8)
-    if succeeds and io.holds(input.name, book) and (not is_utf8 or utf8_book.is_covered(book)) {
+    whole = outcome_of(old converter, book, encoding)
+    if succeeds and io.holds(input.name, book) and is_covered(book, encoding) {
       io.printed() == whole.book
         and converter.dictionary.listing() == whole.listing
         and result == if whole.notes.is_empty() { Exit.clean } else { Exit.reported }
@@ -135,44 +128,36 @@ fn print_converted(take input: io.Reader, edit converter: Converter, is_utf8: Bo
     }
   }
 
-  var reader = input, utf8 = Utf8Book(), output = Output {}, exit = Exit.clean
+  var reader = input, feeder = Feeder(encoding), output = Output {}, exit = Exit.clean
   spec var printed: List<u8> = [], notes: List<rules.Note> = []
   loop {
     invariant reader.name == (old input).name and reader.end == system.no_limit
+    invariant feeder.encoding() == encoding
     invariant output == Output {} and io.printed() == printed
     invariant exit == if notes.is_empty() { Exit.clean } else { Exit.reported }
     invariant every book: List<u8> {
-      if io.holds(reader.name, book) and (not is_utf8 or utf8_book.is_covered(book)) {
+      if io.holds(reader.name, book) and is_covered(book, encoding) {
         reader.position() <= book.size
-          and outcome_of(old converter, book, is_utf8)
-            == if is_utf8 {
-              utf8.outcome(converter, book[reader.position()..]).following(printed, notes)
-            } else {
-              converter.outcome(output, book[reader.position()..]).following(printed, notes)
-            }
+          and outcome_of(old converter, book, encoding)
+            == feeder.outcome(converter, book[reader.position()..]).following(printed, notes)
       }
     }
 
     is_last = reader.fill(1) == 0
-    if is_utf8 {
-      output = utf8.feed(edit converter, reader.buffered(), is_last)
-    } else {
-      converter.feed(reader.buffered(), is_last, edit output)
-    }
-
+    feeder.feed(edit converter, reader.buffered(), is_last, edit output)
     if not output.reports.is_empty() { exit = :reported }
     spec printed += output.book
-    spec notes += if is_utf8 { utf8_book.without_offsets(output.notes()) } else { output.notes() }
-    flush(edit output, if is_utf8 { "UTF-8" } else { "Zupu" })
+    spec notes += notes_in(output, encoding)
+    flush(edit output, encoding)
     if is_last { return exit }
     reader.skip(reader.buffered().size)
   }
 }
 
-fn flush(edit output: Output, encoding_name: Str) {
+fn flush(edit output: Output, encoding: Encoding) {
   io.write_stdout(output.book)
   if not output.reports.is_empty() {
-    write_reports(output.reports.map(report => "zupu: {report.message(encoding_name)}\n").join(""))
+    write_reports(output.reports.map(report => "zupu: {report.message(encoding.title)}\n").join(""))
   }
 
   output.book.clear()
@@ -187,24 +172,20 @@ fn write_reports(lines: Str) {
 
 fn transcode(options: Transcode, direction: Direction) -> Exit {
   saving.check_streams([options.file?.path() else "/dev/stdin"])
-  var transcoder = Transcoder(direction, :marked)
-  each_piece(options.file, (piece, is_last) => io.write_stdout(transcoder.feed(piece, is_last)))
-  if transcoder.marked_bytes == 0 { return :clean }
-
-  count = transcoder.marked_bytes.with_noun("byte", "bytes")
-  write_reports("zupu: U+FFFD stands for {count} that couldn't be read as {direction.source}\n")
-  :reported
-}
-
-// Passes each piece of the input as it arrives, and then an empty one that's marked as the last.
-fn each_piece<E>(file: cli.File?, handle: fn([u8], Bool) fails E) {
-  var reader = io.reader_or_stdin(file?.path())
-  while reader.fill(1) > 0 {
-    handle(reader.buffered(), false)
+  var reader = io.reader_or_stdin(options.file?.path()), transcoder = Transcoder(direction, :marked)
+  loop {
+    is_last = reader.fill(1) == 0
+    io.write_stdout(transcoder.feed(reader.buffered(), is_last))
+    if is_last { break }
     reader.skip(reader.buffered().size)
   }
 
-  handle([], true)
+  if transcoder.marked_bytes == 0 { return :clean }
+
+  count = transcoder.marked_bytes.with_noun("byte", "bytes")
+  source = direction.source.title
+  write_reports("zupu: U+FFFD stands for {count} that couldn't be read as {source}\n")
+  :reported
 }
 
 fn run(command: Command) -> Exit {

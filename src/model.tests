@@ -5,9 +5,9 @@ import ./components
 import ./converter { CodeInBook, Converter, Output }
 import ./dictionary { Dictionary }
 import ./earlier { BadList, EarlierList }
+import ./feeder { Feeder }
 import ./list_text
 import ./report { Place, Problem, Report }
-import ./utf8_book { Utf8Book }
 
 type Encoding = zupu | utf8
 
@@ -289,18 +289,15 @@ fn convert(
     start = reading.finish()
   }
 
-  var real = Converter(table, start), utf8 = Utf8Book(), output = Output {}, at = 0
+  var feeder = Feeder(if encoding is :utf8 { :utf8 } else { :zupu })
+  var real = Converter(table, start), output = Output {}, at = 0
   for number in 0..=cuts.size {
     piece = book[at..].first_items(if cuts.get(number) is some(cut) { Int(cut) } else { book.size })
     is_last = number == cuts.size
-    if encoding is :utf8 {
-      settled = utf8.feed(edit real, piece, is_last)
-      output.book += settled.book
-      output.reports += settled.reports
-    } else {
-      real.feed(piece, is_last, edit output)
-    }
-
+    var settled = Output {}
+    feeder.feed(edit real, piece, is_last, edit settled)
+    output.book += settled.book
+    output.reports += settled.reports
     at += piece.size
   }
 

@@ -4,9 +4,14 @@ part proofs/transcoder
 
 import ./encoding { Reading, Width, first_tail, reading, spelled }
 
-pub table Direction | source: Str {
-  encode            | "UTF-8"
-  decode            | "Zupu"
+pub table Encoding | title: Str {
+  zupu             | "Zupu"
+  utf8             | "UTF-8"
+}
+
+pub table Direction | source: Encoding {
+  encode            | :utf8
+  decode            | :zupu
 }
 
 // What becomes of a damaged byte, which has no spelling in the other encoding.

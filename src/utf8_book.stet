@@ -45,14 +45,22 @@ pub fn Utf8Book.new() -> Utf8Book {
   Utf8Book {}
 }
 
-// Returns all that this piece settles. Every piece of a book must go to the same converter.
-pub fn Utf8Book.feed(edit self, edit converter: Converter, piece: [u8], is_last: Bool) -> Output {
+// Fills `output` with all that this piece settles. Every piece must go to the same converter.
+pub fn Utf8Book.feed(
+  edit self,
+  edit converter: Converter,
+  piece: [u8],
+  is_last: Bool,
+  edit output: Output,
+) {
+  proved require output == Output {}
+
   // Where the piece ends makes no difference to the outcome, and the last one leaves nothing back.
   claim if succeeds and not is_last {
     every rest: List<u8> {
       if is_covered(rest) {
         (old self).outcome(old converter, piece + rest)
-          == @outcome(converter, rest).following(result.book, without_offsets(result.notes()))
+          == @outcome(converter, rest).following(output.book, without_offsets(output.notes()))
       }
     }
   }
@@ -60,8 +68,8 @@ pub fn Utf8Book.feed(edit self, edit converter: Converter, piece: [u8], is_last:
   claim if succeeds and is_last {
     (old self).outcome(old converter, piece) == Outcome {
       listing: converter.dictionary.listing(),
-      book: result.book,
-      notes: without_offsets(result.notes()),
+      book: output.book,
+      notes: without_offsets(output.notes()),
     }
   }
 
@@ -76,7 +84,7 @@ pub fn Utf8Book.feed(edit self, edit converter: Converter, piece: [u8], is_last:
   // What a piece gives out is in proportion to its size.
   claim terminates
   claim if succeeds {
-    max(result.book.size, result.reports.size) <= 9 * piece.size + 4 * max_form_bytes
+    max(output.book.size, output.reports.size) <= 9 * piece.size + 4 * max_form_bytes
   }
 
   var ruler = Ruler {
@@ -90,12 +98,19 @@ pub fn Utf8Book.feed(edit self, edit converter: Converter, piece: [u8], is_last:
   zupu = @encoder.feed(piece, is_last)
   ruler.zupu.extend(zupu)
 
-  var output = Output {}
   converter.feed(zupu, is_last, edit output) catch code {
     fail CodeInBook { place: Place { ..code.place, offset: ruler.locate(code.place.offset) } }
   }
 
   spec in_zupu = output
+  prove every rest: List<u8> {
+    if is_covered(rest) and not is_last {
+      (old converter).outcome(Output {}, (old @encoder).outcome(piece + rest))
+        == converter.outcome(Output {}, @encoder.outcome(rest))
+          .following(output.book, output.notes())
+    }
+  }
+
   for edit found in output.reports { found.place.offset = ruler.locate(found.place.offset) }
   prove without_offsets(output.notes()) == without_offsets(in_zupu.notes())
   if converter.overlong_place() is some(place) { @overlong_offset = ruler.locate(place.offset) }
@@ -106,8 +121,6 @@ pub fn Utf8Book.feed(edit self, edit converter: Converter, piece: [u8], is_last:
   } by {
     converter.never_lengthens(@encoder.outcome(rest))
   }
-
-  output
 }
 
 // Finds where places in a stretch of the encoded book are in the UTF-8 one.

@@ -4,13 +4,16 @@ import ./report { Problem, Report }
 
 fn convert(book: [u8], piece_size: Int) -> Output {
   var utf8 = Utf8Book(), converter = Converter(Components(), Dictionary(9))
-  var outputs = List<Output>()
-  for piece in book.chunks(piece_size) { outputs.push(utf8.feed(edit converter, piece, false)) }
-  outputs.push(utf8.feed(edit converter, [], true))
-  Output {
-    book: outputs.flat_map(output => output.book),
-    reports: outputs.flat_map(output => output.reports),
+  var whole = Output {}
+  pieces = book.chunks(piece_size).list()
+  for number in 0..=pieces.size {
+    var output = Output {}
+    utf8.feed(edit converter, pieces.get(number) else [], number == pieces.size, edit output)
+    whole.book += output.book
+    whole.reports += output.reports
   }
+
+  whole
 }
 
 fn report_at(line: Int, offset: Int, take problem: Problem) -> Report {
