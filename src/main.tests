@@ -6,34 +6,14 @@ import server/scenarios {
   remove_file, run_command, start_command, write_file,
 }
 import ./encoding
-
-const header = "code\tform\tuses\tfirst line\tfirst typed as\n"
-const old_list = "\n{header}"  // a list that may be replaced, and that no run would save
-
-fn with_tool(scene: fn()) {
-  scenarios.run(main, autostart: false, files: [("known", "林 ⿰木木"), ("list", old_list)], () => {
-    write_file("book", encoding.encode("長子\n⿱林火，⿱⿰木木火。"))
-    scene()
-  })
-}
-
-// Runs a command whose input and output are Zupu.
-fn run_on(arguments: Str, input: Str = "") -> CommandResult {
-  process = start_command(arguments)
-  process.type_bytes(encoding.encode(input))
-  process.close_input()
-  exit_code = process.wait_for_exit(1m) else panic("it didn't finish")
-  stdout = encoding.decode(process.stdout_bytes()) else panic("the output isn't Zupu")
-  CommandResult { exit_code, stdout, stderr: process.stderr() }
-}
-
-fn failure(message: Str) -> CommandResult {
-  CommandResult { exit_code: 2, stderr: "zupu: {message}\n" }
+import ./helpers {
+  convert_utf8, convert_zupu, earth_row, failure, header, king_row, no_names, not_a_definition,
+  old_list, reported, run_zupu, scholar_row, water_row, with_tool, wood_table,
 }
 
 test "convert prints the book and saves the list" with scenarios {
   with_tool(() => {
-    expect run_on("convert book --components known --list list")
+    expect convert_zupu("", "book --components known")
       == CommandResult { stdout: "長子\n\u{F0000}，\u{F0000}。" }
     expect read_file("list") == "{header}U+F0000\t⿱⿰木木火\t2\t2\t⿱林火\n"
   })
@@ -41,7 +21,7 @@ test "convert prints the book and saves the list" with scenarios {
 
 test "what's kept as typed is reported, and the exit code is 1" with scenarios {
   with_tool(() => {
-    ended = run_on("convert --list list --max-codes 1", "⿰口土⿰口士\n⿰口")
+    ended = convert_zupu("⿰口土⿰口士\n⿰口", "--max-codes 1")
     expect ended.exit_code == 1 and ended.stdout == "\u{F0000}⿰口士\n⿰口"
     expect ended.stderr.lines() == [
       "zupu: line 1, byte 7: ⿰口士 has no code: the dictionary is full",
@@ -89,29 +69,22 @@ test "a run that fails says why, and leaves the list alone" with scenarios {
     expect run_command("convert lost --list list") == failure("lost: no such file or folder")
     expect run_command("convert book --list lost/list")
       == failure("lost/list: no such file or folder")
-    expect run_on("convert --list list", "\u{F0000}")
+    expect convert_zupu("\u{F0000}")
       == failure("line 1, byte 0: this is already a code, so convert the book as it was typed")
     expect run_command("convert book --list list --max-codes 65535").exit_code == 2
     expect read_file("list") == old_list
   })
 }
 
-fn run_with_table(table: Str, input: Str = "Chen 17\n") -> CommandResult {
-  write_file("known", table)
-  write_file("list", old_list)
-  run_on("convert --list list --components known", input)
-}
-
-const not_a_definition = "expected a component and one finished description, as in 林 ⿰木木"
-
 test "a table's lines may end with a CR alone" with scenarios {
   with_tool(() => {
-    expect run_with_table("# parts\r林 ⿰木木\r森 ⿱木林\r", "⿰王森⿰王⿱木林")
+    expect convert_zupu("⿰王森⿰王⿱木林", table: "# parts\r林 ⿰木木\r森 ⿱木林\r")
       == CommandResult { stdout: "\u{F0000}\u{F0000}" }
-    expect run_with_table("林 ⿰木木\r森 ⿱木林\r") == CommandResult { stdout: "Chen 17\n" }
-    expect run_with_table("# parts\r林 ⿰木木\r林 ⿱木木\r")
+    write_file("list", old_list)
+    expect convert_zupu(table: "林 ⿰木木\r森 ⿱木林\r") == CommandResult { stdout: no_names }
+    expect convert_zupu(table: "# parts\r林 ⿰木木\r林 ⿱木木\r")
       == failure("components, line 3: 林 is defined twice")
-    expect run_with_table("# parts\r\n林 ⿰木木 # a wood\r\r森 ⿱木林\n士 土\n")
+    expect convert_zupu(table: "# parts\r\n林 ⿰木木 # a wood\r\r森 ⿱木林\n士 土\n")
       == failure("components, line 5: {not_a_definition}")
   })
 }
@@ -131,7 +104,7 @@ test "a table with any other line end is refused, even if that's in a comment" w
       ("林 ⿰木木\n{end}", 2),
       ("士 土\r\n\r林 ⿰木木 # a wood{end}\n\u{2028}", 3),
     ] {
-      expect run_with_table(table, "⿰王林，⿰王⿰木木\n") == failure(
+      expect convert_zupu("⿰王林，⿰王⿰木木\n", table: table) == failure(
         "components, line {line}: {name} is a line end that a table can't have: use LF, CR LF or CR"
       )
       expect read_file("list") == old_list
@@ -143,13 +116,15 @@ test "a table may be typed with full-width spaces" with scenarios {
   with_tool(() => {
     wide = "\u{3000}"
     table = "{wide}林{wide}⿰木木{wide}\n{wide}\n森{wide} \t⿱木林{wide}# a forest\n"
-    expect run_with_table(table) == CommandResult { stdout: "Chen 17\n" }
-    expect run_with_table(table, "⿰王森⿰王⿱木⿰木木")
+    expect convert_zupu(table: table) == CommandResult { stdout: no_names }
+    expect convert_zupu("⿰王森⿰王⿱木⿰木木", table: table)
       == CommandResult { stdout: "\u{F0000}\u{F0000}" }
-    expect run_with_table("土{wide}⿱十一\r士{wide}⿱十一\r") == failure(
+    write_file("list", old_list)
+    expect convert_zupu(table: "土{wide}⿱十一\r士{wide}⿱十一\r") == failure(
       "components, line 2: 土 and 士 expand to the same form, so names with them would be merged"
     )
-    expect run_with_table("林 ⿰木{wide}木\n") == failure("components, line 1: {not_a_definition}")
+    expect convert_zupu(table: "林 ⿰木{wide}木\n")
+      == failure("components, line 1: {not_a_definition}")
   })
 }
 
@@ -157,11 +132,8 @@ test "a book's lines end only at LF, however the table is typed" with scenarios 
   with_tool(() => {
     write_file("known", "林\u{3000}⿰木木\r")
     book = "a\rb\r\né\n"
-    expect run_command("convert --list list --components known", input: book) == CommandResult {
-      exit_code: 1,
-      stdout: book,
-      stderr: "zupu: line 2, byte 5: these bytes aren't Zupu\n",
-    }
+    expect run_command("convert --list list --components known", input: book)
+      == reported(book, "line 2, byte 5: these bytes aren't Zupu")
   })
 }
 
@@ -174,14 +146,12 @@ test "the list can't replace an input" with scenarios {
   })
 }
 
-const earth = "U+F0000\t⿰口土\t4\t2\t⿰口土\n"
-const king = "U+F0001\t⿰王林\t1\t7\t⿰王林\n"
 const unused_rows = "U+F0000\t⿰口土\t0\t0\t⿰口土\nU+F0001\t⿰王林\t0\t0\t⿰王林\n"
 
 test "a name that's added near the start renumbers nothing" with scenarios {
   with_tool(() => {
-    expect run_on("convert --list first", "⿰口土\n⿰王林").stdout == "\u{F0000}\n\u{F0001}"
-    expect run_on("convert --earlier first --list list --components known", "⿰口士⿰王⿰木木")
+    expect run_zupu("convert --list first", "⿰口土\n⿰王林").stdout == "\u{F0000}\n\u{F0001}"
+    expect convert_zupu("⿰口士⿰王⿰木木", "--earlier first --components known")
       == CommandResult { stdout: "\u{F0002}\u{F0001}" }
     expect read_file("list")
       == header
@@ -193,12 +163,12 @@ test "a name that's added near the start renumbers nothing" with scenarios {
 
 test "a converted book can be corrected and converted again" with scenarios {
   with_tool(() => {
-    write_file("list", "{header}{earth}{king}")
+    write_file("list", "{header}{earth_row}{king_row}")
     again = "convert --earlier list --list list --new new --components known"
     added = "U+F0002\t⿰口士\t1\t1\t⿰口士\n"
     converted = "\u{F0002}，\u{F0001}\n\u{F0001}"
     for (book, new_rows) in [("⿰口士，\u{F0001}\n⿰王⿰木木", added), (converted, "")] {
-      expect run_on(again, book) == CommandResult { stdout: converted }
+      expect run_zupu(again, book) == CommandResult { stdout: converted }
       expect read_file("new") == header + new_rows
       expect read_file("list")
         == header + "U+F0000\t⿰口土\t0\t0\t⿰口土\n" + "U+F0001\t⿰王林\t2\t1\t⿰王林\n" + added
@@ -208,12 +178,9 @@ test "a converted book can be corrected and converted again" with scenarios {
 
 test "an earlier code isn't a part" with scenarios {
   with_tool(() => {
-    write_file("list", "{header}{earth}")
-    expect run_on("convert --earlier list --list list", "\n⿰王\u{F0000}") == CommandResult {
-      exit_code: 1,
-      stdout: "\n⿰王\u{F0000}",
-      stderr: "zupu: line 2, byte 1: ⿰王 is unfinished: ⿰ needs 1 more part\n",
-    }
+    write_file("list", "{header}{earth_row}")
+    expect convert_zupu("\n⿰王\u{F0000}", "--earlier list")
+      == reported("\n⿰王\u{F0000}", "line 2, byte 1: ⿰王 is unfinished: ⿰ needs 1 more part")
 
     expect read_file("list") == "{header}U+F0000\t⿰口土\t1\t2\t⿰口土\n"
   })
@@ -221,50 +188,39 @@ test "an earlier code isn't a part" with scenarios {
 
 test "any other code is refused, even one that the run has just given out" with scenarios {
   with_tool(() => {
-    write_file("list", "{header}{earth}")
+    write_file("list", "{header}{earth_row}")
     for code in ['\u{F0001}', '\u{F0002}', '\u{FFFFD}'] {
-      ended = run_on("convert --earlier list --list list", "⿰口士\u{F0000}{code}")
+      ended = convert_zupu("⿰口士\u{F0000}{code}", "--earlier list")
       expect ended.exit_code == 2
       expect ended.stderr
         == "zupu: line 1, byte 11: this is already a code, but not one of the earlier list's\n"
-      expect read_file("list") == "{header}{earth}"
+      expect read_file("list") == "{header}{earth_row}"
     }
   })
 }
 
 test "--max-codes counts the earlier rows, even unused ones" with scenarios {
   with_tool(() => {
-    write_file("list", "{header}{earth}{king}")
-    expect run_on("convert --earlier list --list list --max-codes 2", "⿰口士") == CommandResult {
-      exit_code: 1,
-      stdout: "⿰口士",
-      stderr: "zupu: line 1, byte 0: ⿰口士 has no code: the dictionary is full\n",
-    }
+    write_file("list", "{header}{earth_row}{king_row}")
+    expect convert_zupu("⿰口士", "--earlier list --max-codes 2")
+      == reported("⿰口士", "line 1, byte 0: ⿰口士 has no code: the dictionary is full")
 
-    expect run_on(
-      "convert --earlier list --list list --max-codes 1 --components known",
-      "Chen 17\n",
-    ) == failure("earlier list, line 3: there are more rows than --max-codes allows")
+    expect convert_zupu(no_names, "--earlier list --max-codes 1 --components known")
+      == failure("earlier list, line 3: there are more rows than --max-codes allows")
     expect read_file("list") == "{header}{unused_rows}"
   })
-}
-
-// Makes the next edition of a book that has no names in it.
-fn run_with_earlier(list: Str, options: Str = "--components known") -> CommandResult {
-  write_file("earlier", list)
-  run_on("convert --earlier earlier --list list {options}", "Chen 17\n")
 }
 
 test "an earlier list may have a byte order mark, empty lines and any line ends" with scenarios {
   with_tool(() => {
     for end in ["\n", "\r\n", "\r"] {
-      typed = "\u{FEFF}" + "\n{header}\n{earth}{king}".replace("\n", end)
+      typed = "\u{FEFF}" + "\n{header}\n{earth_row}{king_row}".replace("\n", end)
       for list in [typed[..], typed.trim_end()] {
-        expect run_with_earlier(list) == CommandResult { stdout: "Chen 17\n" }
+        expect convert_zupu(table: wood_table, earlier: list) == CommandResult { stdout: no_names }
         expect read_file("list") == "{header}{unused_rows}"
       }
 
-      expect run_with_earlier("{typed}\r\r\n{earth}")
+      expect convert_zupu(table: wood_table, earlier: "{typed}\r\r\n{earth_row}")
         == failure("earlier list, line 8: expected the code U+F0002")
     }
   })
@@ -276,31 +232,32 @@ test "an earlier list's variants and arrangements stay apart" with scenarios {
       + "U+F0000\t⿰王林\t0\t0\t⿰王林\n"
       + "U+F0001\t⿰王林\u{E0100}\t2\t5\t⿰王林\u{E0100}\n"
       + "U+F0002\t⿲王木木\t1\t6\t⿲王木木\n"
-    expect run_with_earlier(list) == CommandResult { stdout: "Chen 17\n" }
-    expect run_on(
-      "convert --earlier list --list list --components known",
-      "⿲王木木⿰王林\u{E0100}",
-    ) == CommandResult { stdout: "\u{F0002}\u{F0001}" }
+    expect convert_zupu(table: wood_table, earlier: list) == CommandResult { stdout: no_names }
+    expect convert_zupu("⿲王木木⿰王林\u{E0100}", "--earlier list --components known")
+      == CommandResult { stdout: "\u{F0002}\u{F0001}" }
   })
 }
 
 test "an earlier list that's at fault stops the run before any output" with scenarios {
   with_tool(() => {
-    expect run_with_earlier("{header}{earth}{king}U+F0002\t⿰王⿰木木\t1\t9\t⿰王⿰木木\n")
-      == failure("earlier list, line 4: by today's table, U+F0001 and U+F0002 have the same form")
-    expect run_with_earlier("{header}{earth}U+F0001\t⿰王⿰木木\t1\t7\t⿰王林\n", "") == failure(
-      "earlier list, line 3: by today's table, the form of U+F0001 isn't what it was first typed as"
-    )
-    expect run_with_earlier("{header}{earth}\nU+F0002\t⿰口士\t1\t3\t⿰口士\n", "")
+    expect convert_zupu(
+      table: wood_table,
+      earlier: "{header}{earth_row}{king_row}U+F0002\t⿰王⿰木木\t1\t9\t⿰王⿰木木\n",
+    ) == failure("earlier list, line 4: by today's table, U+F0001 and U+F0002 have the same form")
+    expect convert_zupu(earlier: "{header}{earth_row}U+F0001\t⿰王⿰木木\t1\t7\t⿰王林\n")
+      == failure(
+        "earlier list, line 3: by today's table, the form of U+F0001 isn't what it was first typed as"
+      )
+    expect convert_zupu(earlier: "{header}{earth_row}\nU+F0002\t⿰口士\t1\t3\t⿰口士\n")
       == failure("earlier list, line 4: expected the code U+F0001")
     long = "{"⿾".repeat(1021)}林"
-    expect run_with_earlier("{header}U+F0000\t{long}\t1\t1\t{long}")
+    expect convert_zupu(table: wood_table, earlier: "{header}U+F0000\t{long}\t1\t1\t{long}")
       == failure("earlier list, line 2: U+F0000 expands to more than 1024 bytes")
-    expect run_with_earlier("{header}U+F0000") == failure(
+    expect convert_zupu(table: wood_table, earlier: "{header}U+F0000") == failure(
       "earlier list, line 2: expected a code, a finished description, two whole numbers and a "
         + "finished description, with tabs"
     )
-    expect run_with_earlier("") == failure(
+    expect convert_zupu(table: wood_table, earlier: "") == failure(
       "earlier list, line 1: expected the header, with tabs: "
         + "code, form, uses, first line, first typed as"
     )
@@ -312,18 +269,16 @@ test "an earlier list that's at fault stops the run before any output" with scen
 
 test "--new has just the header if nothing was added" with scenarios {
   with_tool(() => {
-    write_file("list", "\u{FEFF}{header}{earth}{king}".replace("\n", "\r\n").trim_end())
-    expect run_on(
-      "convert --earlier list --list list --new new --max-codes 2 --components known",
-      "Chen 17\n",
-    ) == CommandResult { stdout: "Chen 17\n" }
-    expect run_on("encode new") == CommandResult { stdout: header }
+    write_file("list", "\u{FEFF}{header}{earth_row}{king_row}".replace("\n", "\r\n").trim_end())
+    expect convert_zupu(no_names, "--earlier list --new new --max-codes 2 --components known")
+      == CommandResult { stdout: no_names }
+    expect run_zupu("encode new") == CommandResult { stdout: header }
   })
 }
 
 test "every row of a first edition is new" with scenarios {
   with_tool(() => {
-    expect run_on("convert book --list list --new new --components known").exit_code == 0
+    expect convert_zupu("", "book --new new --components known").exit_code == 0
     expect read_file("new") == "{header}U+F0000\t⿱⿰木木火\t2\t2\t⿱林火\n"
     expect read_file("new") == read_file("list")
   })
@@ -337,7 +292,7 @@ test "--new needs a file of its own, even if that doesn't exist yet" with scenar
         == failure("--new needs a file of its own")
     }
 
-    expect run_on("convert --list draw --new ./draw", "Chen 17\n")
+    expect run_zupu("convert --list draw --new ./draw", no_names)
       == failure("--new needs a file of its own")
     expect read_file("draw") is none
   })
@@ -345,12 +300,12 @@ test "--new needs a file of its own, even if that doesn't exist yet" with scenar
 
 test "a run that fails saves neither list" with scenarios {
   with_tool(() => {
-    write_file("list", "{header}{earth}")
+    write_file("list", "{header}{earth_row}")
     write_file("new", old_list)
     again = "convert --earlier list --list list"
-    expect run_on("{again} --new new", "⿰口士\u{F0001}").exit_code == 2
+    expect run_zupu("{again} --new new", "⿰口士\u{F0001}").exit_code == 2
     expect run_command("{again} book --new lost/new") == failure("lost/new: no such file or folder")
-    expect read_file("list") == "{header}{earth}" and read_file("new") == old_list
+    expect read_file("list") == "{header}{earth_row}" and read_file("new") == old_list
   })
 }
 
@@ -358,7 +313,7 @@ test "a run that fails saves neither list" with scenarios {
 test "whatever fails, the list has no added row until --new does" with scenarios {
   with_tool(() => {
     added = "U+F0001\t⿱⿰木木火\t2\t2\t⿱林火\n"
-    write_file("list", "{header}{earth}")
+    write_file("list", "{header}{earth_row}")
     write_file("new", old_list)
     var exit_code: Int? = none
     simulate(() => {
@@ -368,7 +323,7 @@ test "whatever fails, the list has no added row until --new does" with scenarios
     })
 
     expect read_file("new") == old_list or read_file("new") == "{header}{added}"
-    if exit_code == 0 or read_file("list") != "{header}{earth}" {
+    if exit_code == 0 or read_file("list") != "{header}{earth_row}" {
       expect read_file("list") == "{header}U+F0000\t⿰口土\t0\t0\t⿰口土\n{added}"
       expect read_file("new") == "{header}{added}"
     }
@@ -381,7 +336,7 @@ test "whatever fails, the list is the old one or the new one" with scenarios {
 
 test "whatever fails, a list that's also the earlier one is never lost" with scenarios {
   with_tool(() => {
-    write_file("list", "{header}{earth}")
+    write_file("list", "{header}{earth_row}")
     check_all_or_nothing("convert book --earlier list --list list")
   })
 }
@@ -394,7 +349,7 @@ test "two runs at once leave one whole list" with scenarios {
 
 test "two editions at once never give one code to two forms" with scenarios {
   with_tool(() => {
-    write_file("list", "{header}{earth}")
+    write_file("list", "{header}{earth_row}")
     write_file("other", encoding.encode("⿰口士"))
     check_concurrent(
       "convert book --earlier list --list list",
@@ -406,15 +361,15 @@ test "two editions at once never give one code to two forms" with scenarios {
 
 test "a list is in use until its edition has ended, however that ends" with scenarios {
   with_tool(() => {
-    write_file("list", "{header}{earth}")
+    write_file("list", "{header}{earth_row}")
     again = "convert --earlier list --list list"
     first = start_command(again)
     first.type_bytes(encoding.encode("⿰口士，"))
     expect becomes_true(1s, () => first.stdout_bytes() == encoding.encode("\u{F0001}，"))
-    expect run_on(again, "⿰王林") == failure("another run is making an edition with this --list")
+    expect run_zupu(again, "⿰王林") == failure("another run is making an edition with this --list")
     first.signal(:kill)
     _ = first.wait_for_exit(1m)
-    expect run_on(again, "⿰王林") == CommandResult { stdout: "\u{F0001}" }
+    expect run_zupu(again, "⿰王林") == CommandResult { stdout: "\u{F0001}" }
   })
 }
 
@@ -426,69 +381,63 @@ test "--utf8 converts the sample and its next edition, each in one step" with sc
       "陳氏族譜\n十七世⿰王森公，字德遠。\n長子⿰口土，次子⿰口士。\n"
         + "⿰王⿱木林公葬於祖山。\n三子⿱⿰日，早卒。\n",
     )
-    convert_utf8 = "convert --utf8 --list list --components known"
-    expect run_command("{convert_utf8} book") == CommandResult {
-      exit_code: 1,
-      stdout: "陳氏族譜\n十七世\u{F0000}公，字德遠。\n長子\u{F0001}，次子\u{F0002}。\n"
+    expect convert_utf8("", "book --components known") == reported(
+      "陳氏族譜\n十七世\u{F0000}公，字德遠。\n長子\u{F0001}，次子\u{F0002}。\n"
         + "\u{F0000}公葬於祖山。\n三子⿱⿰日，早卒。\n",
-      stderr: "zupu: line 5, byte 127: ⿱⿰日 is unfinished: "
-        + "⿰ needs 1 more part, then ⿱ needs 1 more part\n",
-    }
+      "line 5, byte 127: ⿱⿰日 is unfinished: "
+        + "⿰ needs 1 more part, then ⿱ needs 1 more part",
+    )
 
     corrected = "始祖⿰火土，\u{F0002}，⿰王⿱木⿰木木。\n三子⿱⿰日月木，早卒。\n"
-    expect run_command("{convert_utf8} --earlier list --new new", input: corrected)
+    expect convert_utf8(corrected, "--components known --earlier list --new new")
       == CommandResult { stdout: "始祖\u{F0003}，\u{F0002}，\u{F0000}。\n三子\u{F0004}，早卒。\n" }
     expect read_file("new")
       == "{header}U+F0003\t⿰火土\t1\t1\t⿰火土\nU+F0004\t⿱⿰日月木\t1\t2\t⿱⿰日月木\n"
   })
 }
 
-fn run_utf8(input: Str, options: Str = "") -> CommandResult {
-  run_command("convert --utf8 --list list {options}", input: input)
-}
-
-fn run_afresh(input: Str, options: Str = "") -> CommandResult {
-  remove_file("list")
-  run_utf8(input, options)
-}
-
-fn reported(stdout: Str, message: Str) -> CommandResult {
-  CommandResult { exit_code: 1, stdout, stderr: "zupu: {message}\n" }
-}
-
 test "--utf8 keeps variants apart, and other text as it was" with scenarios {
   with_tool(() => {
-    expect run_afresh("Chén 진 𠀀：⿰王𠀀，⿰王𠀀\u{E0100}，⿰王𠀀\u{FE00}，㇯木一，⿰王𠀀")
+    remove_file("list")
+    expect convert_utf8("Chén 진 𠀀：⿰王𠀀，⿰王𠀀\u{E0100}，⿰王𠀀\u{FE00}，㇯木一，⿰王𠀀")
       == CommandResult {
         stdout: "Chén 진 𠀀：\u{F0000}，\u{F0001}，\u{F0002}，\u{F0003}，\u{F0000}",
       }
 
-    for book in ["", "\u{FEFF}"] { expect run_afresh(book) == CommandResult { stdout: book } }
+    for book in ["", "\u{FEFF}"] {
+      remove_file("list")
+      expect convert_utf8(book) == CommandResult { stdout: book }
+    }
   })
 }
 
 test "--utf8 counts the UTF-8 book's bytes, even those of a byte order mark" with scenarios {
   with_tool(() => {
     unfinished = "⿱日 is unfinished: ⿱ needs 1 more part"
-    expect run_afresh("長子⿰口土，三子⿱日。")
+    remove_file("list")
+    expect convert_utf8("長子⿰口土，三子⿱日。")
       == reported("長子\u{F0000}，三子⿱日。", "line 1, byte 24: {unfinished}")
-    expect run_afresh("\u{FEFF}é⿰口土\r\n𠀀⿱日\r\n")
+    remove_file("list")
+    expect convert_utf8("\u{FEFF}é⿰口土\r\n𠀀⿱日\r\n")
       == reported("\u{FEFF}é\u{F0000}\r\n𠀀⿱日\r\n", "line 2, byte 20: {unfinished}")
-    expect run_afresh("⿰口土，⿰口士，⿰口土\n", "--max-codes 1") == reported(
+    remove_file("list")
+    expect convert_utf8("⿰口土，⿰口士，⿰口土\n", "--max-codes 1") == reported(
       "\u{F0000}，⿰口士，\u{F0000}\n",
       "line 1, byte 12: ⿰口士 has no code: the dictionary is full",
     )
 
     refusal = "this is already a code, so convert the book as it was typed"
-    expect run_afresh("\u{F0000}公\n") == failure("line 1, byte 0: {refusal}")
-    expect run_afresh("é⿰口土\u{F0000}").stderr == "zupu: line 1, byte 11: {refusal}\n"
+    remove_file("list")
+    expect convert_utf8("\u{F0000}公\n") == failure("line 1, byte 0: {refusal}")
+    remove_file("list")
+    expect convert_utf8("é⿰口土\u{F0000}").stderr == "zupu: line 1, byte 11: {refusal}\n"
   })
 }
 
 test "--utf8 still measures an entry in Zupu" with scenarios {
   with_tool(() => {
     fits = "{"⿾".repeat(1021)}木"
-    expect run_utf8("{fits}\n⿾{fits}\n") == reported(
+    expect convert_utf8("{fits}\n⿾{fits}\n") == reported(
       "\u{F0000}\n⿾{fits}\n",
       "line 2, byte 3067: a description has no code: it expands to more than 1024 bytes",
     )
@@ -512,11 +461,11 @@ test "--utf8 doesn't give the plain form's code to a variant with a torn selecto
 
 test "a list that's made in either encoding serves as the earlier one in the other" with scenarios {
   with_tool(() => {
-    expect run_utf8("⿰口土") == CommandResult { stdout: "\u{F0000}" }
-    expect run_on("convert --earlier list --list list", "⿰王林⿰口土")
+    expect convert_utf8("⿰口土") == CommandResult { stdout: "\u{F0000}" }
+    expect convert_zupu("⿰王林⿰口土", "--earlier list")
       == CommandResult { stdout: "\u{F0001}\u{F0000}" }
     in_zupu = read_file("list")
-    expect run_utf8("⿰王林⿰口土", "--earlier list")
+    expect convert_utf8("⿰王林⿰口土", "--earlier list")
       == CommandResult { stdout: "\u{F0001}\u{F0000}" }
     expect read_file("list") == in_zupu
   })
@@ -529,11 +478,11 @@ fn not_a_list(option: Str) -> CommandResult {
 test "a typed book that's named as --new or --list isn't replaced" with scenarios {
   with_tool(() => {
     book = "長子⿰口士，次子⿰水水。\n"
-    write_file("list", "{header}{earth}{king}")
+    write_file("list", "{header}{earth_row}{king_row}")
     write_file("corrected", book)
-    expect run_utf8("", "--earlier list --new corrected") == not_a_list("--new")
+    expect convert_utf8("", "--earlier list --new corrected") == not_a_list("--new")
     expect run_command("convert --utf8 --list corrected") == not_a_list("--list")
-    expect read_file("corrected") == book and read_file("list") == "{header}{earth}{king}"
+    expect read_file("corrected") == book and read_file("list") == "{header}{earth_row}{king_row}"
   })
 }
 
@@ -583,7 +532,7 @@ test "just an empty file, or one that --earlier takes for a list, is replaced" (
 
     for (option, other) in [("--new", "--list"), ("--list", "--new")] {
       write_file("file", contents)
-      ended = run_command("convert --utf8 {option} file {other} other", input: "Chen 17\n")
+      ended = run_command("convert --utf8 {option} file {other} other", input: no_names)
       expect (ended == not_a_list(option)) == not may_replace
       if ended.exit_code != 0 { expect read_file("file") == contents }
       if not may_replace { expect read_file("other") is none }
@@ -606,49 +555,47 @@ fn would_lose(line: Int) -> CommandResult {
   )
 }
 
-const scholar = "U+F0001\t⿰口士\t1\t3\t⿰口士\n"
-const water = "U+F0001\t⿰水水\t1\t1\t⿰水水\n"
-
 test "a newer --earlier may replace a list, and --new may replace any" with scenarios {
   with_tool(() => {
-    write_file("second", "{header}{earth}{scholar}")
+    write_file("second", "{header}{earth_row}{scholar_row}")
     write_file("list", "\u{FEFF}\n{header}U+F0000\t⿰口土\t9\t7\t⿰口土\n".replace("\n", "\r\n"))
     write_file("new", "{header}U+F0005\t⿰金金\t1\t1\t⿰金金\n")
-    expect run_utf8("⿰火火，⿰口士\n", "--earlier second --new new")
+    expect convert_utf8("⿰火火，⿰口士\n", "--earlier second --new new")
       == CommandResult { stdout: "\u{F0002}，\u{F0001}\n" }
     expect read_file("new") == "{header}U+F0002\t⿰火火\t1\t1\t⿰火火\n"
 
     write_file("corrected", "長子⿰口士，次子⿰水水。\n")
-    write_file("list", "{header}{earth}{scholar}")
-    expect run_utf8("", "corrected --earlier list --new new")
+    write_file("list", "{header}{earth_row}{scholar_row}")
+    expect convert_utf8("", "corrected --earlier list --new new")
       == CommandResult { stdout: "長子\u{F0001}，次子\u{F0002}。\n" }
 
     write_file("list", header)
     write_file("new", "")
-    expect run_utf8("⿰口士\n", "--new new") == CommandResult { stdout: "\u{F0000}\n" }
+    expect convert_utf8("⿰口士\n", "--new new") == CommandResult { stdout: "\u{F0000}\n" }
   })
 }
 
 test "a shared file, a table or an earlier list is refused before what's replaced" with scenarios {
   with_tool(() => {
-    write_file("list", each("長子", "{header}{earth}"))
+    write_file("list", each("長子", "{header}{earth_row}"))
     write_file("bad", "士 土")
-    expect run_utf8("", "book --new book") == failure("--new needs a file of its own")
-    expect run_utf8("", "--components bad --new book")
+    expect convert_utf8("", "book --new book") == failure("--new needs a file of its own")
+    expect convert_utf8("", "--components bad --new book")
       == failure("components, line 1: {not_a_definition}")
-    expect run_utf8("", "--earlier bad --new book").stderr.starts_with("zupu: earlier list, line 1")
+    expect convert_utf8("", "--earlier bad --new book").stderr
+      .starts_with("zupu: earlier list, line 1")
   })
 }
 
 test "forgetting --earlier, or naming the wrong list, loses no drawn row" with scenarios {
   with_tool(() => {
-    write_file("list", "{header}{earth}{scholar}")
-    write_file("older", "{header}{earth}")
-    write_file("other", "{header}{earth}{water}")
-    expect run_utf8("⿰口士\n") == would_lose(2)
-    expect run_utf8("⿰水水\n", "--earlier older") == would_lose(3)
-    expect run_utf8("⿰水水\n", "--earlier other") == would_lose(3)
-    expect read_file("list") == "{header}{earth}{scholar}"
+    write_file("list", "{header}{earth_row}{scholar_row}")
+    write_file("older", "{header}{earth_row}")
+    write_file("other", "{header}{earth_row}{water_row}")
+    expect convert_utf8("⿰口士\n") == would_lose(2)
+    expect convert_utf8("⿰水水\n", "--earlier older") == would_lose(3)
+    expect convert_utf8("⿰水水\n", "--earlier other") == would_lose(3)
+    expect read_file("list") == "{header}{earth_row}{scholar_row}"
   })
 }
 
@@ -709,7 +656,7 @@ test "a list is replaced just when every row keeps its code and form" (
     write_file("earlier", header + earlier_rows.join("\n").replace("\t9\t7", "\t1\t2"))
     write_file("list", list)
     earlier_option = if earlier_count is none { "" } else { "--earlier earlier" }
-    ended = run_utf8("⿰水水", "--components known --new new {earlier_option}")
+    ended = convert_utf8("⿰水水", "--components known --new new {earlier_option}")
     if first_lost is some(lost) {
       expect ended == would_lose(lost)
       expect read_file("list") == list and read_file("new") is none
@@ -733,13 +680,14 @@ fn move_in(list: Str) {
 
 test "a run that waits doesn't give away a code that another has given since" with scenarios {
   with_tool(() => {
-    write_file("list", "{header}{earth}")
+    write_file("list", "{header}{earth_row}")
     waiting = start_waiting("--earlier list --list list --new new")
-    move_in("{header}{earth}")
-    expect run_utf8("⿰水水", "--earlier list --new new") == CommandResult { stdout: "\u{F0001}" }
+    move_in("{header}{earth_row}")
+    expect convert_utf8("⿰水水", "--earlier list --new new")
+      == CommandResult { stdout: "\u{F0001}" }
     saved = read_file("list")
     expect finish(waiting, "⿰金金") == changed()
-    expect read_file("list") == saved and read_file("new") == "{header}{water}"
+    expect read_file("list") == saved and read_file("new") == "{header}{water_row}"
   })
 }
 
@@ -747,7 +695,7 @@ test "a run that waits doesn't replace a list that another has created" with sce
   with_tool(() => {
     remove_file("list")
     waiting = start_waiting("--list list --new new")
-    expect run_utf8("⿰水水") == CommandResult { stdout: "\u{F0000}" }
+    expect convert_utf8("⿰水水") == CommandResult { stdout: "\u{F0000}" }
     saved = read_file("list")
     expect finish(waiting, "⿰金金") == changed()
     expect read_file("list") == saved and read_file("new") is none
@@ -755,17 +703,17 @@ test "a run that waits doesn't replace a list that another has created" with sce
 }
 
 // Each way that a run may find its list, and be allowed to replace it.
-table Start    | list: Str?       | options: Str {
-  missing      | none             | ""
-  empty        | ""               | ""
-  no_rows      | header           | ""
-  missing_next | none             | "--earlier earlier"
-  older        | header           | "--earlier earlier"
-  own          | (header + earth) | "--earlier list"
+table Start    | list: Str?           | options: Str {
+  missing      | none                 | ""
+  empty        | ""                   | ""
+  no_rows      | header               | ""
+  missing_next | none                 | "--earlier earlier"
+  older        | header               | "--earlier earlier"
+  own          | (header + earth_row) | "--earlier list"
 }
 
 fn Start.set_up(self) {
-  write_file("earlier", "{header}{earth}")
+  write_file("earlier", "{header}{earth_row}")
   write_file("new", old_list)
   remove_file("list")
   if @list is some(list) { write_file("list", list) }
@@ -791,7 +739,8 @@ test "whatever becomes of the list while a run waits, the run leaves it alone" w
     start = each(Start.all)
     start.set_up()
     waiting = start_waiting("--list list --new new {start.options}")
-    list = each("{header}{earth}{water}", "{header}{earth.replace("土", "士")}", "長子", "")
+    list =
+      each("{header}{earth_row}{water_row}", "{header}{earth_row.replace("土", "士")}", "長子", "")
     match each(0..3) {
       0 => write_file("list", list)
       1 => move_in(list)
@@ -808,14 +757,14 @@ test "whatever becomes of the list while a run waits, the run leaves it alone" w
 // No system can look at a file and replace it in one step, so there has to be one such moment.
 test "a list that's moved in is only lost just before it's replaced" with scenarios {
   with_tool(() => {
-    newer = "{header}{earth}{water}"
+    newer = "{header}{earth_row}{water_row}"
     var losses = 0, operation = 1
     loop {
       Start.own.set_up()
       (ended, moved) = sim.pause_at_file_operation(
         operation,
         1m,
-        () => run_utf8("⿰金金", "--earlier list --new new"),
+        () => convert_utf8("⿰金金", "--earlier list --new new"),
         _ => move_in(newer),
       )
 
@@ -853,18 +802,15 @@ test "an option that takes a value can't be given twice, however it's written" w
     }
 
     expect read_file("list") == old_list and read_file("new") is none
-    expect run_utf8("⿰王林", "--utf8") == CommandResult { stdout: "\u{F0000}" }
+    expect convert_utf8("⿰王林", "--utf8") == CommandResult { stdout: "\u{F0000}" }
   })
 }
 
 test "encode and decode carry text to and from UTF-8" with scenarios {
   with_tool(() => {
-    expect run_on("encode known") == CommandResult { stdout: "林 ⿰木木" }
+    expect run_zupu("encode known") == CommandResult { stdout: "林 ⿰木木" }
     expect run_command("decode book") == CommandResult { stdout: "長子\n⿱林火，⿱⿰木木火。" }
-    expect run_command("decode", input: [0xFF, 0x80]) == CommandResult {
-      exit_code: 1,
-      stdout: "\u{FFFD}⿰",
-      stderr: "zupu: U+FFFD stands for 1 byte that couldn't be read as Zupu\n",
-    }
+    expect run_command("decode", input: [0xFF, 0x80])
+      == reported("\u{FFFD}⿰", "U+FFFD stands for 1 byte that couldn't be read as Zupu")
   })
 }
