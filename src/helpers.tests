@@ -1,6 +1,8 @@
 // What the tests share that run the real main on a simulated machine.
 
-import server/scenarios { CommandResult, run_command, start_command, write_file }
+import server/scenarios {
+  CommandResult, HostProcess, becomes_true, run_command, start_command, write_file,
+}
 import ./encoding
 import ./main
 
@@ -57,6 +59,22 @@ fn file_option(name: Str, contents: Str?) -> Text {
 // Converts with --utf8, and with "list" as --list. It too is left as the last run saved it.
 pub fn convert_utf8(input: Str, options: Str = "") -> CommandResult {
   run_command("convert --utf8 --list list {options}", input: input)
+}
+
+// Starts a run, and returns once it's waiting for more of its book.
+pub fn start_waiting(options: Str) -> HostProcess {
+  process = start_command("convert --utf8 {options}")
+  process.type_text("。")
+  expect becomes_true(1s, () => process.stdout() == "。")
+  process
+}
+
+// Leaves out the output, which is to be discarded if the run fails.
+pub fn finish(process: HostProcess, rest: Str = "") -> CommandResult {
+  process.type_text(rest)
+  process.close_input()
+  exit_code = process.wait_for_exit(1m) else panic("it didn't finish")
+  CommandResult { exit_code, stderr: process.stderr() }
 }
 
 pub fn reported(stdout: Str, message: Str) -> CommandResult {
