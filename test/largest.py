@@ -4,7 +4,7 @@ import random
 import re
 from pathlib import Path
 
-from support import MAX_CODES, listed, run, zupu
+from support import MAX_CODES, listed, run, run_afresh, zupu
 
 ENCODINGS = [("convert", zupu), ("convert --utf8", str.encode)]
 
@@ -17,7 +17,7 @@ def every_character():
     special = [*range(0x2FF0, 0x3000), 0x31EF, *range(0xF0000, 0xF0000 + MAX_CODES)]
     prose = text.translate(dict.fromkeys(special))
     for convert, spell in ENCODINGS:
-        assert run(f"{convert} --list list", spell(prose), 0) == (spell(prose), [])
+        assert run_afresh(f"{convert} --list list", spell(prose), 0) == (spell(prose), [])
 
 
 def full_dictionary(convert, spell):
@@ -27,7 +27,7 @@ def full_dictionary(convert, spell):
     parts = [chr(0x20000 + i) for i in range(MAX_CODES + 1)]
     book = spell("".join(f"⿰林{part}\n" for part in parts))
     codes = "".join(f"{chr(0xF0000 + i)}\n" for i in range(MAX_CODES))
-    output, reports = run(f"{convert} --list list --components known", book * 2, 1)
+    output, reports = run_afresh(f"{convert} --list list --components known", book * 2, 1)
     assert output == spell(f"{codes}⿰林{parts[-1]}\n") * 2
     assert len(reports) == 2 and all(line.endswith("the dictionary is full") for line in reports)
     assert listed() == [
@@ -41,7 +41,7 @@ def full_later_edition(convert, spell):
     wood = "⿾" * 1016 + "木"
     Path("known").write_text(f"林 {wood}", "utf-8")
     *parts, added, left_out = [chr(0x20000 + i) for i in range(MAX_CODES + 1)]
-    run(f"{convert} --list list", spell("".join(f"⿰林{part}" for part in parts)), 0)
+    run_afresh(f"{convert} --list list", spell("".join(f"⿰林{part}" for part in parts)), 0)
 
     codes = [chr(0xF0000 + i) for i in range(MAX_CODES)]
     lines = [f"⿰林{part}{code}\n" for part, code in zip(parts, codes)]
@@ -79,20 +79,20 @@ def large_table():
         inner = 0x4E00 + (point - 0x20000) // 512 if point % 512 == 511 else point + 1
         rows.append(f"{chr(point)} ⿾{chr(inner)}")
     Path("known").write_text("\n".join(rows), "utf-8")
-    run("convert --list list --components known", zupu("⿿𠀀"), 0)
+    run_afresh("convert --list list --components known", zupu("⿿𠀀"), 0)
     assert listed() == [["U+F0000", "⿿" + "⿾" * 512 + "一", "1", "1", "⿿𠀀"]]
 
 
 def long_book(convert, spell):
     line, count = "十七世{}公，字德遠，生於光緒十九年，葬於祖山之陽。\n", 1_000_000
-    output, _ = run(f"{convert} --list list", spell(line.format("⿰王⿱日月")) * count, 0)
+    output, _ = run_afresh(f"{convert} --list list", spell(line.format("⿰王⿱日月")) * count, 0)
     assert output == spell(line.format("\U000F0000")) * count
     assert listed() == [["U+F0000", "⿰王⿱日月", str(count), "1", "⿰王⿱日月"]]
 
 
 def endless_description(convert, spell):
     book = spell("⿲") * 50_000_000
-    assert run(f"{convert} --list list", book, 1) == (book, [
+    assert run_afresh(f"{convert} --list list", book, 1) == (book, [
         "zupu: line 1, byte 0: a very long description is unfinished: "
         "it needs 100,000,001 more parts"
     ])
@@ -101,7 +101,7 @@ def endless_description(convert, spell):
 def noise():
     """Random bytes hold no description and no code once their lead bytes are taken out."""
     book = random.Random(1).randbytes(1_000_000).translate(None, bytes([*range(0x80, 0x91), 0xB3]))
-    assert run("convert --list list", book, 1)[0] == book
+    assert run_afresh("convert --list list", book, 1)[0] == book
 
 
 def utf8_noise():
@@ -115,7 +115,7 @@ def utf8_noise():
             expected.append(f"zupu: line {line}, byte {offset}: these bytes aren't UTF-8")
         line += stretch.count("\n")
         offset += len(stretch.encode(errors="surrogateescape"))
-    assert run("convert --utf8 --list list", book, 1) == (book, expected)
+    assert run_afresh("convert --utf8 --list list", book, 1) == (book, expected)
 
 
 every_character()

@@ -4,7 +4,7 @@ import resource
 import subprocess
 from pathlib import Path
 
-from support import OLD_LIST, PROGRAM, run, zupu
+from support import OLD_LIST, PROGRAM, run_afresh, zupu
 
 
 def exit_code_with_room(room, arguments, data):
@@ -35,7 +35,7 @@ def a_report_quotes_any_part_as_it_was_typed():
     ]
     selectors = [*range(0xFE00, 0xFE10), *range(0xE0100, 0xE01F0)]
     names = [f"⿰{chr(each)}" for each in parts] + [f"⿰邊{chr(each)}" for each in selectors]
-    _, reports = run("convert --list list", zupu("。".join(names)), 1)
+    _, reports = run_afresh("convert --list list", zupu("。".join(names)), 1)
     assert len(reports) == len(names)
     for name, report in zip(names, reports):
         assert report.endswith(f": {name} is unfinished: ⿰ needs 1 more part"), (name, report)

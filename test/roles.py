@@ -2,7 +2,7 @@
 """Tries each of Unicode's characters in each role, going by Python's copy of Unicode's data."""
 import unicodedata
 
-from support import MAX_CODES, listed, run, zupu
+from support import MAX_CODES, listed, run_afresh, zupu
 
 # By hand, since Python doesn't say how many parts an operator takes, and may lack the newest five.
 OPERATORS = {1: "⿾⿿", 2: "⿰⿱⿴⿵⿶⿷⿸⿹⿺⿻⿼⿽㇯", 3: "⿲⿳"}
@@ -31,14 +31,14 @@ def characters_by_role():
 
 def each_gets_its_own_code(forms):
     """The 公 after each form would be drawn into it if it still needed a part."""
-    output, _ = run("convert --list list", zupu("公".join(forms) + "公"), 0)
+    output, _ = run_afresh("convert --list list", zupu("公".join(forms) + "公"), 0)
     assert output == zupu("公".join(CODES[:len(forms)]) + "公")
     assert [row[1] for row in listed()] == forms
 
 
 def each_ends_a_description(others):
     book = zupu("".join(f"⿰木{other}木⿰木木{other}" for other in others))
-    output, reports = run("convert --list list", book, 1)
+    output, reports = run_afresh("convert --list list", book, 1)
     assert output == zupu("".join(f"⿰木{other}木{CODES[0]}{other}" for other in others))
     assert len(reports) == len(others)
     assert all(line.endswith(": ⿰木 is unfinished: ⿰ needs 1 more part") for line in reports)

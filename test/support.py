@@ -27,12 +27,15 @@ def zupu(text):
 
 
 def run(arguments, data, exit_code):
-    """A run without --earlier starts afresh, with no list."""
-    if "--earlier" not in arguments:
-        Path("list").unlink(missing_ok=True)
     ended = subprocess.run([PROGRAM, *arguments.split()], input=data, capture_output=True)
     assert ended.returncode == exit_code, (arguments, ended.returncode, ended.stderr[-300:])
     return ended.stdout, ended.stderr.decode().splitlines()
+
+
+def run_afresh(arguments, data, exit_code):
+    """Deletes the file "list" first, since a first edition may not replace its rows."""
+    Path("list").unlink(missing_ok=True)
+    return run(arguments, data, exit_code)
 
 
 def listed(name="list"):
