@@ -48,6 +48,17 @@ test "an earlier code isn't a part" with scenarios {
   })
 }
 
+test "a selector after an earlier code makes no new form" with scenarios {
+  with_tool(() => {
+    write_file("list", "{header}U+F0000\t⿰王林\t1\t7\t⿰王林\n")
+    book = "⿰王⿰木木，\u{F0000}\u{E0100}，⿰口\u{F0000}，⿰口土\n"
+    expect convert_utf8(book, "--earlier list --components known") == reported(
+      "\u{F0000}，\u{F0000}\u{E0100}，⿰口\u{F0000}，\u{F0001}\n",
+      "line 1, byte 29: ⿰口 is unfinished: ⿰ needs 1 more part",
+    )
+  })
+}
+
 test "any other code is refused, even one that the run has just given out" with scenarios {
   with_tool(() => {
     write_file("list", "{header}{earth_row}")

@@ -131,6 +131,14 @@ test "a table may be typed with full-width spaces" with scenarios {
   })
 }
 
+test "a table that goes round in a circle is refused before any output" with scenarios {
+  with_tool(() => {
+    write_file("known", "林 ⿰木森\n森 ⿱木林\n")
+    expect convert_utf8("⿰王林\n", "--components known")
+      == failure("components, line 2: 森 contains itself")
+  })
+}
+
 test "a book's lines end only at LF, however the table is typed" with scenarios {
   with_tool(() => {
     write_file("known", "林\u{3000}⿰木木\r")
@@ -177,6 +185,39 @@ test "--utf8 keeps variants apart, and other text as it was" with scenarios {
       remove_file("list")
       expect convert_utf8(book) == CommandResult { stdout: book }
     }
+  })
+}
+
+test "a component is expanded only as a bare part, and nothing is rearranged" with scenarios {
+  with_tool(() => {
+    book = "林氏⿰木木\n⿰木林，⿰林木，⿲木木木\n⿰木林\u{E0100}，⿰木⿰木木\n"
+    expect convert_utf8(book, "--components known") == CommandResult {
+      stdout: "林氏\u{F0000}\n\u{F0001}，\u{F0002}，\u{F0003}\n\u{F0004}，\u{F0001}\n",
+    }
+
+    // The list is read back as a book, so that each of its descriptions comes out as its code.
+    expect run_command("convert --utf8 list --earlier list --list check --components known")
+      == CommandResult {
+        stdout: header
+          + "U+F0000\t\u{F0000}\t1\t1\t\u{F0000}\n"
+          + "U+F0001\t\u{F0001}\t2\t2\t\u{F0001}\n"
+          + "U+F0002\t\u{F0002}\t1\t2\t\u{F0002}\n"
+          + "U+F0003\t\u{F0003}\t1\t2\t\u{F0003}\n"
+          + "U+F0004\t\u{F0004}\t1\t3\t\u{F0004}\n",
+      }
+  })
+}
+
+test "an unfinished name is kept whole, but a piece after its break gets a code" with scenarios {
+  with_tool(() => {
+    ended = convert_utf8("⿲王⿱日月。\n⿲王？⿱日月\n⿰王公，⿰々〇，⿰口ㄅ\n")
+    expect ended.exit_code == 1
+    expect ended.stdout == "⿲王⿱日月。\n⿲王？\u{F0000}\n\u{F0001}，\u{F0002}，⿰口ㄅ\n"
+    expect ended.stderr.lines() == [
+      "zupu: line 1, byte 0: ⿲王⿱日月 is unfinished: ⿲ needs 1 more part",
+      "zupu: line 2, byte 19: ⿲王 is unfinished: ⿲ needs 2 more parts",
+      "zupu: line 3, byte 62: ⿰口 is unfinished: ⿰ needs 1 more part",
+    ]
   })
 }
 
@@ -259,6 +300,8 @@ test "encode and decode carry text to and from UTF-8" with scenarios {
   with_tool(() => {
     expect run_zupu("encode known") == CommandResult { stdout: "林 ⿰木木" }
     expect run_command("decode book") == CommandResult { stdout: "長子\n⿱林火，⿱⿰木木火。" }
+    expect run_command("decode", input: "Chen À\n")
+      == reported("Chen \u{FFFD}⿰\n", "U+FFFD stands for 1 byte that couldn't be read as Zupu")
     expect run_command("decode", input: [0xFF, 0x80])
       == reported("\u{FFFD}⿰", "U+FFFD stands for 1 byte that couldn't be read as Zupu")
   })

@@ -70,6 +70,14 @@ test "a typed book that's named as --new or --list isn't replaced" with scenario
   })
 }
 
+test "a file of just a line end is not a list, which is said before a lost row" with scenarios {
+  with_tool(() => {
+    write_file("list", "{header}{earth_row}")
+    write_file("new", "\n")
+    expect convert_utf8("⿰口士\n", "--new new") == not_a_list("--new")
+  })
+}
+
 // What a file might be made of. Some of these are nearly a list.
 table Scrap | text: Str {
   heading   | "code\tform\tuses\tfirst line\tfirst typed as"
@@ -147,6 +155,17 @@ test "forgetting --earlier, or naming the wrong list, loses no drawn row" with s
     expect convert_utf8("⿰水水\n", "--earlier older") == would_lose(3)
     expect convert_utf8("⿰水水\n", "--earlier other") == would_lose(3)
     expect read_file("list") == "{header}{earth_row}{scholar_row}"
+  })
+}
+
+test "a row that's cut short would be lost, and its line is counted by any end" with scenarios {
+  with_tool(() => {
+    write_file("earlier", "{header}{earth_row}{scholar_row}")
+    write_file(
+      "list",
+      "\u{FEFF}\r{header.trim_end()}\r\nU+F0001\t⿰口士\t0\t0\t⿰口士\r\rU+F0000\t⿰口土\t1\t1\n",
+    )
+    expect convert_utf8("⿰口士\n", "--earlier earlier") == would_lose(5)
   })
 }
 
