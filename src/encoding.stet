@@ -188,31 +188,14 @@ pub spec fn is_damage_next(bytes: [u8]) -> Bool {
   bytes.size > 0 and reading(bytes) is not :character(_, _)
 }
 
-fn spelling(character: Char) -> List<u8> {
-  var bytes = List<u8>()
-  write(edit bytes, character)
-  bytes
-}
-
 // Every character reads back as itself, whatever follows it.
-pub proof fn reads_back(character: Char, rest: [u8]) {
-  require rest.size + 4 <= Size.max_items()
-  claim read_first(spelling(character) + rest) is :character(found, width)
-    and found == character
-    and width == spelling(character).size
-}
-
-// No other bytes read as that character.
-pub proof fn has_one_spelling(bytes: [u8]) {
-  claim if read_first(bytes) is :character(found, width) { bytes[..width] == spelling(found) }
-}
-
 pub proof fn reads_its_spelling(character: Char, rest: [u8]) {
   claim reading(spelled(character) + rest) is :character(found, width)
     and found == character
     and width == spelled(character).size
 }
 
+// No other bytes read as that character.
 pub proof fn reads_only_its_spelling(bytes: [u8]) {
   claim if reading(bytes) is :character(found, width) { bytes[..width] == spelled(found) }
 }
