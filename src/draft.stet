@@ -18,8 +18,12 @@ pub fn check_can_save(path: Path) {
 
 // A file's next contents, which are on the disk but haven't taken its place. If it's dropped
 // without being published, it's removed.
-pub unique type Draft { target: Path, folder: system.OpenFile, file: io.File, id: system.FileId }
-  cleanup Disk.unlink(id)
+pub unique type Draft {
+  target: Path,
+  file: io.File,
+  id: system.FileId,        // of `file`, since a cleanup can't use the file itself
+  folder: system.OpenFile,  // It has to stay open for as long as the draft is.
+} cleanup Disk.unlink(id)
 
 // Writes and syncs what `fill` adds. Returns none for /dev/null, which has nothing to replace.
 // A draft that `takes_turn` keeps out all others of that file, even if it doesn't exist yet.
