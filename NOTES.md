@@ -39,7 +39,8 @@ These are the ones that neither SPEC.md nor README.md gives.
   damaged bytes follow it, or the dictionary is full. The damaged bytes have their own report.
 - `convert` keeps damaged bytes, in either encoding, and reports each run of them once. `encode` and
   `decode` write U+FFFD for each, report how many there were, and exit with 1.
-- In a report or a refusal, a book's lines count from 1 and end only at LF.
+- In a report or a refusal, a book's lines count from 1 and end only at LF. Its bytes are those of
+  the input, whichever encoding that's in.
 
 ### The table
 - A component is expanded only inside a description, and not if a variation selector follows it.
@@ -47,6 +48,7 @@ These are the ones that neither SPEC.md nor README.md gives.
 - A table is refused if it defines a component twice, as a single other character, in terms of
   itself, or as more than a dictionary entry holds. So is one in which two components expand alike,
   as 土 and 士 would to ⿱十一.
+- Messages count a table's lines by all three of its line ends.
 - The first line end that a table can't have is reported ahead of any mistake in its definitions.
 
 ### The lists
